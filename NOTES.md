@@ -1,0 +1,24 @@
+# Notes
+
+## Open questions about the spec
+SPEC.md doesn't settle these. Each has the answer that the package gives today.
+
+- **What if the table lets two exclusive kinds be active together?** The table is rejected when the arbiter is made. Overriding the cell would mean guessing who gives way.
+- **Is a dimmed activity "active"?** Yes, since it can still be heard or seen. So exclusive kinds may not dim each other.
+- **Is a suspended activity still a "current holder"?** Yes. Newcomers dim, suspend, end, wait for and are refused by it, and it goes on restraining others until it has gone. A waiting activity isn't a holder.
+- **What if a waiting activity meets a holder that would refuse it?** It goes on waiting until that holder has gone too. Only a newcomer is ever refused.
+- **What happens to music that begins during spoken directions?** None of the spec's five effects dims the newcomer itself, so the table has another, `start_dimmed`. It also has `refuse`, which the spec implies and doesn't list.
+
+## Rules that must always hold
+1. A refused newcomer changes nothing for anyone else.
+2. An activity returns to full strength only when every activity restraining it has gone, in whatever order they end. Then it does return.
+3. Two kinds declared exclusive are never active together, not even partway through carrying out the changes.
+4. Nothing waits once all that it was waiting for has gone.
+5. If I carry out the changes that I'm given, every activity is in the state that the package says it's in.
+6. An explanation names everything that's restraining an activity, and nothing else.
+
+## Other rules
+- An activity that began as a waiting one does what the table says to the holders that are there when its turn comes, even to those that began after it.
+- A newcomer that ends a kind doesn't end the waiting activities of that kind.
+- Nothing waits for a waiting activity, so a newcomer that no holder stops goes ahead of the queue. A steady supply of overlapping holders can keep an activity waiting for ever.
+- A refused newcomer doesn't use up a number.
