@@ -1,0 +1,104 @@
+import interrupts { Refused }
+import ./speaker { Sound, speaker }
+
+test "music is restored only when all its restraints have gone, in any order" {
+  var arbiter = speaker()
+  music = arbiter.begin(:music)
+  chime = arbiter.begin(:chime)
+  directions = arbiter.begin(:directions)
+  alarm = arbiter.begin(:alarm)
+
+  var left = [chime, directions, alarm].list()
+  while not left.is_empty() {
+    expect arbiter.state(music) == if left.has(alarm) { :suspended } else { :dimmed }
+    arbiter.end(left.remove(each(0..left.size)))
+  }
+
+  expect arbiter.state(music) == :full
+}
+
+test "a newcomer restrains a holder that's already suspended" {
+  var arbiter = speaker()
+  music = arbiter.begin(:music)
+  first = arbiter.begin(:call)
+  second = arbiter.begin(:call)
+  arbiter.end(first)
+  expect arbiter.state(music) == :suspended and arbiter.state(second) == :full
+}
+
+test "a suspended holder goes on restraining others" {
+  var arbiter = speaker()
+  music = arbiter.begin(:music)
+  call = arbiter.begin(:call)
+  alarm = arbiter.begin(:alarm)
+  expect arbiter.begin(:chime) fails Refused { kind: Sound.chime, by: [call] }
+  arbiter.end(alarm)
+  expect arbiter.state(music) == :suspended and arbiter.state(call) == :full
+}
+
+test "music that begins during directions starts dimmed" {
+  var arbiter = speaker()
+  directions = arbiter.begin(:directions)
+  music = arbiter.begin(:music)
+  expect arbiter.state(music) == :dimmed and arbiter.state(directions) == :full
+  arbiter.end(directions)
+  expect arbiter.state(music) == :full
+}
+
+test "a refused newcomer changes nothing, though it would have dimmed the music" {
+  var arbiter = speaker()
+  music = arbiter.begin(:music)
+  first = arbiter.begin(:call)
+  second = arbiter.begin(:call)
+  message = {
+    _ = arbiter.begin(:chime)
+    ""
+  } catch refused {
+    "{refused}"
+  }
+
+  expect message == "chime is refused by call #2, call #3"
+  expect arbiter.activities() == [music, first, second]
+
+  arbiter.end(first)
+  arbiter.end(second)
+  expect arbiter.state(music) == :full
+}
+
+test "an ended holder doesn't come back, and ending it again does nothing" {
+  var arbiter = speaker()
+  first = arbiter.begin(:music)
+  second = arbiter.begin(:music)
+  arbiter.end(first)
+  expect arbiter.state(second) == :full
+  arbiter.end(second)
+  expect arbiter.state(first) == :ended and arbiter.activities().is_empty()
+}
+
+test "waiting activities take their turns oldest first, and can give up" {
+  var arbiter = speaker()
+  queue = List.filled_by(4, _ => arbiter.begin(:directions))
+  arbiter.end(queue[1])
+  arbiter.end(queue[0])
+  expect queue.map(activity => arbiter.state(activity)) == [:ended, :ended, :full, :waiting]
+}
+
+test "a waiting activity affects nobody until its turn comes" {
+  var arbiter = speaker()
+  first = arbiter.begin(:music)
+  call = arbiter.begin(:call)
+  second = arbiter.begin(:music)
+  expect arbiter.state(first) == :suspended and arbiter.state(second) == :waiting
+  arbiter.end(call)
+  expect arbiter.state(first) == :ended and arbiter.state(second) == :full
+}
+
+test "a waiting activity outlasts a holder that would refuse it" {
+  var arbiter = speaker()
+  directions = arbiter.begin(:directions)
+  chime = arbiter.begin(:chime)
+  call = arbiter.begin(:call)
+  expect arbiter.state(directions) == :ended and arbiter.state(chime) == :waiting
+  arbiter.end(call)
+  expect arbiter.state(chime) == :full
+}
