@@ -22,3 +22,4 @@ SPEC.md doesn't settle these. Each has the answer that the package gives today.
 - A newcomer that ends a kind doesn't end the waiting activities of that kind.
 - Nothing waits for a waiting activity, so a newcomer that no holder stops goes ahead of the queue. A steady supply of overlapping holders can keep an activity waiting for ever.
 - A refused newcomer doesn't use up a number.
+- A call reports only where each activity ends up. So a waiting activity can go straight to suspended or ended, and so can a newcomer, if it sets free a waiting activity that then suspends or ends it.

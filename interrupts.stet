@@ -6,7 +6,7 @@
 
 pub module
 
-part rules, restraints
+part rules, restraints, changes
 
 // One run of a kind, such as one phone call. An arbiter numbers its activities from 1, and never
 // uses a number twice. Use an activity only with the arbiter that began it.
@@ -20,6 +20,9 @@ Activity<Kind: Shown> is Shown {
 
 // An activity is active when it's at full strength or dimmed.
 pub type State = full | dimmed | suspended | waiting | ended
+
+// A newcomer that was let in, and the changes to carry out in order, which include its own.
+pub data Begun<Kind: Key + Copy + Owned> { activity: Activity<Kind>, changes: List<Change<Kind>> }
 
 // A newcomer wasn't let in. `by` has each holder that refused it, oldest first.
 pub data Refused<Kind: Key + Copy + Owned> { kind: Kind, by: List<Activity<Kind>> }
@@ -49,22 +52,30 @@ pub fn Arbiter.new(
 
 // Begins an activity, which may have to wait. If a holder refuses it, this fails and nothing
 // changes.
-pub fn Arbiter.begin(edit self, kind: Kind) -> Activity<Kind> fails Refused<Kind> {
+pub fn Arbiter.begin(edit self, kind: Kind) -> Begun<Kind> fails Refused<Kind> {
   refusers = @refusers(kind)
   if not refusers.is_empty() { fail Refused { kind, by: refusers } }
 
+  before = @states()
   @last_number += 1
   activity = Activity { kind, number: @last_number }
   @places[activity] = :queued
   @admit_all_ready()
-  activity
+
+  // It may already have been ended by a waiting activity that it set free.
+  var after = @states()
+  if not after.has(activity) { after[activity] = :ended }
+  Begun { activity, changes: changes_between(before, after) }
 }
 
-// Ends an activity, in whatever state it is. It may have ended already, as when a sound finishes
-// just as a newcomer ends it, and then this does nothing.
-pub fn Arbiter.end(edit self, activity: Activity<Kind>) {
+// Ends an activity, in whatever state it is, and returns the changes to carry out in order, which
+// include its own. It may have ended already, as when a sound finishes just as a newcomer ends it,
+// and then there are none.
+pub fn Arbiter.end(edit self, activity: Activity<Kind>) -> List<Change<Kind>> {
+  before = @states()
   @places.retain((other, _) => other != activity)
   @admit_all_ready()
+  changes_between(before, @states())
 }
 
 pub fn Arbiter.state(self, activity: Activity<Kind>) -> State {
@@ -74,8 +85,12 @@ pub fn Arbiter.state(self, activity: Activity<Kind>) -> State {
   if @is_restrained(activity.kind, place, :dims) { :dimmed } else { :full }
 }
 
-// Returns the activities that haven't ended, oldest first.
-pub fn Arbiter.activities(self) -> List<Activity<Kind>> { @places.keys() }
+// Returns the state of each activity that hasn't ended, oldest first.
+pub fn Arbiter.states(self) -> Map<Activity<Kind>, State> {
+  var states = Map<Activity<Kind>, State>()
+  for activity, _ in @places { states[activity] = @state(activity) }
+  states
+}
 
 fn Arbiter.refusers(self, kind: Kind) -> List<Activity<Kind>> {
   @places.filter_map((other, place) => {

@@ -1,0 +1,37 @@
+// The state changes that a caller has to carry out.
+
+part of interrupts
+
+// An activity has to be put in the state `to`. `from` is none if it's the newcomer.
+pub data Change<Kind: Key + Copy + Owned> { activity: Activity<Kind>, from: State?, to: State }
+
+Change<Kind: Shown> is Shown {
+  fn text(self) -> Text {
+    "{@activity}: {if @from is some(from) { from.name } else { "new" }} -> {@to.name}"
+  }
+}
+
+// Compares the states before and after a call, so an activity never gets more than one change, and
+// doesn't flicker through a state that only held partway through the call.
+//
+// Whatever makes room comes first. In any other order, two exclusive kinds could both be active
+// while the caller is between two changes.
+fn changes_between<Kind: Key + Copy + Owned>(
+  before: Map<Activity<Kind>, State>,
+  after: Map<Activity<Kind>, State>,
+) -> List<Change<Kind>> {
+  var making_room = List<Change<Kind>>(), taking_room = List<Change<Kind>>()
+  for activity, from in before {
+    if not after.has(activity) { making_room.push(Change { activity, from, to: :ended }) }
+  }
+
+  for activity, to in after {
+    change = Change { activity, from: before.get(activity), to }
+    if change.from == to { continue }
+    if change.takes_room() { taking_room.push(change) } else { making_room.push(change) }
+  }
+
+  making_room + taking_room
+}
+
+fn Change.takes_room(self) -> Bool { @to == :full or (@to == :dimmed and @from != :full) }
