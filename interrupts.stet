@@ -6,7 +6,7 @@
 
 pub module
 
-part rules, restraints, changes
+part rules, restraints, changes, explanations
 
 // One run of a kind, such as one phone call. An arbiter numbers its activities from 1, and never
 // uses a number twice. Use an activity only with the arbiter that began it.
@@ -28,9 +28,7 @@ pub data Begun<Kind: Key + Copy + Owned> { activity: Activity<Kind>, changes: Li
 pub data Refused<Kind: Key + Copy + Owned> { kind: Kind, by: List<Activity<Kind>> }
 
 Refused<Kind: Shown> is Shown {
-  fn text(self) -> Text {
-    "{@kind} is refused by {@by.map(holder => "{holder}").join(", ")}"
-  }
+  fn text(self) -> Text { "{@kind} is refused by {listed(@by)}" }
 }
 
 // Keeps track of the activities that compete for one thing.

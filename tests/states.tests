@@ -57,7 +57,7 @@ test "a refused newcomer changes nothing, though it would have dimmed the music"
     "{refused}"
   }
 
-  expect message == "chime is refused by call #2, call #3"
+  expect message == "chime is refused by call #2 and call #3"
   expect arbiter.states().keys() == [music, first, second]
 
   _ = arbiter.end(first)

@@ -1,0 +1,54 @@
+// Why an activity is dimmed, suspended or waiting.
+
+part of interrupts
+
+// One holder that's restraining an activity.
+pub data Restraint<Kind: Key + Copy + Owned> { by: Activity<Kind>, how: How }
+
+// `restraints` is oldest first, and has every holder that has to go before the activity is at full
+// strength. So for a suspended activity, it also has those that would leave it dimmed.
+pub data Explanation<Kind: Key + Copy + Owned> {
+  activity: Activity<Kind>,
+  state: State,
+  restraints: List<Restraint<Kind>>,
+}
+
+pub fn Arbiter.explain(self, activity: Activity<Kind>) -> Explanation<Kind> {
+  Explanation { activity, state: @state(activity), restraints: @restraints_on(activity) }
+}
+
+fn Arbiter.restraints_on(self, activity: Activity<Kind>) -> List<Restraint<Kind>> {
+  place = @places.get(activity) else return []
+  var restraints = List<Restraint<Kind>>()
+  for by, its_place in @places {
+    :holding(turn) = its_place else continue
+    how = @rules.restraint(by.kind, turn, activity.kind, place) else continue
+    restraints.push(Restraint { by, how })
+  }
+
+  restraints
+}
+
+Explanation<Kind: Shown> is Shown {
+  fn text(self) -> Text {
+    dimmers = @holders_that(:dims)
+    match @state {
+      :full => "{@activity} is at full strength"
+      :dimmed => "{@activity} is dimmed by {listed(dimmers)}"
+      :suspended => {
+        also = if dimmers.is_empty() { "" } else { ", and dimmed by {listed(dimmers)}" }
+        "{@activity} is suspended by {listed(@holders_that(:suspends))}{also}"
+      }
+      :waiting => "{@activity} is waiting for {listed(@holders_that(:keeps_waiting))}"
+      :ended => "{@activity} has ended"
+    }
+  }
+}
+
+fn Explanation.holders_that(self, how: How) -> List<Activity<Kind>> {
+  @restraints.filter(restraint => restraint.how == how).map(restraint => restraint.by)
+}
+
+fn listed<Kind: Key + Copy + Owned + Shown>(activities: [Activity<Kind>]) -> Text {
+  activities.map(activity => "{activity}").join(" and ")
+}
