@@ -1,0 +1,167 @@
+// Compares the package with a plain model, under generated tables. The package works restraints out
+// afresh each time, so the model does the opposite: it writes each one down as it's imposed.
+
+import interrupts { Activity, Arbiter, Change, Effect, How, State }
+import random
+
+type Kind = Int where 0 <= it <= 3
+type Cells = [[Effect; 4]; 4]
+
+// The number in `end` picks one of the activities that have begun, even if it has ended.
+type Step = begin(Kind) | end(u8)
+
+fn look_up(newcomer: Int, holder: Int, cells: Cells) -> Effect { cells[newcomer][holder] }
+
+data Entry { number: Int, kind: Int }
+data Hold { by: Int, on: Int, how: How }
+
+type Model {
+  cells: Cells,
+  holders: List<Entry> = [],
+  queue: List<Entry> = [],
+  holds: List<Hold> = [],
+}
+
+fn Model.holders_meeting(self, kind: Int, effects: [Effect]) -> List<Int> {
+  @holders.filter(holder => effects.has(@cells[kind][holder.kind])).map(it => it.number).sorted()
+}
+
+fn Model.is_blocked(self, entry: Entry) -> Bool {
+  not @holders_meeting(entry.kind, [:wait, :refuse]).is_empty()
+}
+
+fn Model.begin(edit self, entry: Entry) {
+  if @is_blocked(entry) { @queue.push(entry) } else { @start(entry) }
+  @serve_queue()
+}
+
+fn Model.start(edit self, entry: Entry) {
+  for holder in copy @holders {
+    match @cells[entry.kind][holder.kind] {
+      :share => {}
+      :dim => @holds.push(Hold { by: entry.number, on: holder.number, how: :dims })
+      :start_dimmed => @holds.push(Hold { by: holder.number, on: entry.number, how: :dims })
+      :suspend => @holds.push(Hold { by: entry.number, on: holder.number, how: :suspends })
+      :end => @remove(holder.number)
+      :wait | :refuse => panic("a blocked activity was started")
+    }
+  }
+
+  @holders.push(entry)
+}
+
+fn Model.remove(edit self, number: Int) {
+  @holders.retain(entry => entry.number != number)
+  @queue.retain(entry => entry.number != number)
+  @holds.retain(hold => hold.by != number and hold.on != number)
+}
+
+fn Model.serve_queue(edit self) {
+  while @queue.find_where(entry => not @is_blocked(entry)) is some(at) {
+    entry = @queue.remove(at)
+    @start(entry)
+  }
+}
+
+fn Model.restraints(self, number: Int) -> List<(Int, How)> {
+  if @queue.first_where(entry => entry.number == number) is some(entry) {
+    return @holders_meeting(entry.kind, [:wait, :refuse]).map(by => (by, How.keeps_waiting))
+  }
+
+  holds = @holds.filter(hold => hold.on == number).sorted_by(hold => hold.by)
+  holds.map(hold => (hold.by, hold.how))
+}
+
+fn Model.state(self, number: Int) -> State {
+  if @queue.any(entry => entry.number == number) { return :waiting }
+  if not @holders.any(entry => entry.number == number) { return :ended }
+  if @holds.any(hold => hold.on == number and hold.how == :suspends) { return :suspended }
+  if @holds.any(hold => hold.on == number) { :dimmed } else { :full }
+}
+
+// Every pair of kinds that the package will accept as exclusive under this table.
+fn acceptable_pairs(cells: Cells) -> List<(Int, Int)> {
+  var pairs = List<(Int, Int)>()
+  for a in 0..4 {
+    for b in 0..4 {
+      _ = Arbiter<Int>.new(look_up(_, _, cells), [(a, b)]) catch _ { continue }
+      pairs.push((a, b))
+    }
+  }
+
+  pairs
+}
+
+// Does what a caller would, and looks for a clash of exclusive kinds after every single change.
+fn carry_out(
+  edit seen: Map<Activity<Int>, State>,
+  changes: [Change<Int>],
+  exclusive: [(Int, Int)],
+) {
+  expect Set.of(changes.map(change => change.activity)).size == changes.size
+  for change in changes {
+    expect seen.get(change.activity) == change.from and change.from != change.to
+    seen[change.activity] = change.to
+    active = seen.keys().filter(activity => seen.get(activity) is some(:full | :dimmed))
+    expect active.all(a => active.all(b => a == b or not exclusive.has((a.kind, b.kind))))
+  }
+}
+
+fn compare(cells: Cells, steps: [Step]) {
+  exclusive = acceptable_pairs(cells)
+  var arbiter = Arbiter<Int>.new(look_up(_, _, cells), exclusive), model = Model { cells }
+  var seen = Map<Activity<Int>, State>()
+  for step in steps {
+    match step {
+      :begin(kind) => {
+        refusers = model.holders_meeting(kind, [:refuse])
+        before = copy arbiter
+        begun = arbiter.begin(kind) catch refused {
+          expect not refusers.is_empty() and refused.by.map(by => by.number) == refusers
+          expect arbiter.states() == before.states()
+          continue
+        }
+
+        expect refusers.is_empty() and begun.activity.kind == kind
+        model.begin(Entry { number: seen.size + 1, kind })
+        carry_out(edit seen, begun.changes, exclusive)
+        expect seen.has(begun.activity)
+      }
+      :end(pick) => if not seen.is_empty() {
+        activity = seen.keys()[Int(pick) % seen.size]
+        model.remove(activity.number)
+        model.serve_queue()
+        carry_out(edit seen, arbiter.end(activity), exclusive)
+      }
+    }
+
+    states = arbiter.states()
+    for activity, state in seen {
+      explanation = arbiter.explain(activity)
+      expect state == model.state(activity.number) and state == explanation.state
+      expect (states.get(activity) else :ended) == state
+      expect explanation.restraints.map(it => (it.by.number, it.how))
+        == model.restraints(activity.number)
+    }
+  }
+}
+
+test "it agrees with the model under any table" (cells: Cells, steps: List<Step>) {
+  compare(cells, steps)
+}
+
+// Generated values lean toward short runs, which seldom build up a queue or a pile of restraints.
+test "it agrees with the model on long runs" (seed: u64) {
+  var rng = random.new(seed), cells: Cells = [[:share; 4]; 4]
+  for newcomer in 0..4 {
+    for holder in 0..4 {
+      cells[newcomer][holder] = Effect.all[rng.below(Effect.all.size)]
+    }
+  }
+
+  steps = List.filled_by(40, _ => {
+    if rng.below(5) < 3 { Step.begin(rng.below(4)) } else { Step.end(u8(rng.below(256))) }
+  })
+
+  compare(cells, steps)
+}
