@@ -108,11 +108,13 @@ fn Arbiter.admit_all_ready(edit self) {
   while @oldest_ready() is some(activity) { @admit(activity) }
 }
 
+// Each kind is asked about only once, or else releasing a long queue would take cubic time.
 fn Arbiter.oldest_ready(self) -> Activity<Kind>? {
+  var blocked = Set<Kind>()
   for activity, place in @places {
-    if place is :queued and not @is_restrained(activity.kind, place, :keeps_waiting) {
-      return activity
-    }
+    if place is not :queued or blocked.has(activity.kind) { continue }
+    if not @is_restrained(activity.kind, place, :keeps_waiting) { return activity }
+    blocked.add(activity.kind)
   }
 
   none

@@ -1,0 +1,51 @@
+// Times crowds that are far larger than any speaker or screen should have.
+
+import interrupts { Arbiter, Effect }
+
+type Kind = shares | stacks | queues | follows | blocks | lingers
+
+table effect(newcomer: Kind, holder: Kind) -> Effect {
+  :stacks  | :stacks            => :suspend
+  :queues  | :queues            => :wait
+  :follows | :blocks            => :wait
+  :lingers | :blocks or :stacks => :wait
+  _        | _                  => :share
+}
+
+// Begins `count` activities of one kind behind a `blocks`, and then ends them all, oldest first.
+fn crowd(kind: Kind, count: Size) {
+  started = Clock.monotonic()
+  var arbiter = Arbiter<Kind>.new(effect)
+  _ = arbiter.begin(:blocks)
+  for _ in 0..count { _ = arbiter.begin(kind) }
+  for activity in arbiter.states().keys() { _ = arbiter.end(activity) }
+  Console.print("{count} {kind}: {(Clock.monotonic() - started) / (2 * count + 2)} a call")
+}
+
+// Times the one call that releases half of a queue, past an older half that has to go on waiting.
+fn release(count: Size) {
+  var arbiter = Arbiter<Kind>.new(effect)
+  blocker = arbiter.begin(:blocks).activity
+  for at in 0..count {
+    _ = arbiter.begin(if at < count / 2 { :lingers } else { :follows })
+  }
+
+  _ = arbiter.begin(:stacks)
+
+  started = Clock.monotonic()
+  changes = arbiter.end(blocker)
+  Console.print("one call with {changes.size} changes: {Clock.monotonic() - started}")
+}
+
+fn main() -> u8 {
+  [argument] = Env.args() else return usage()
+  count = Size.of(argument.to_int() else return usage()) else return usage()
+  for kind in [Kind.shares, Kind.stacks, Kind.queues, Kind.follows] { crowd(kind, count) }
+  release(count)
+  0
+}
+
+fn usage() -> u8 {
+  Log.line("usage: bench COUNT")
+  2
+}
