@@ -14,10 +14,10 @@ pub data Explanation<Kind: Key + Copy + Owned> {
 }
 
 pub fn Arbiter.explain(self, activity: Activity<Kind>) -> Explanation<Kind> {
-  Explanation { activity, state: @state(activity), restraints: @restraints_on(activity) }
+  Explanation { activity, state: @state(activity), restraints: @roster.restraints_on(activity) }
 }
 
-fn Arbiter.restraints_on(self, activity: Activity<Kind>) -> List<Restraint<Kind>> {
+fn Roster.restraints_on(self, activity: Activity<Kind>) -> List<Restraint<Kind>> {
   place = @places.get(activity) else return []
   var restraints = List<Restraint<Kind>>()
   for by, its_place in @places {

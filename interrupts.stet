@@ -6,7 +6,7 @@
 
 pub module
 
-part rules, restraints, changes, explanations
+part rules, restraints, roster, changes, explanations
 
 // One run of a kind, such as one phone call. An arbiter numbers its activities from 1, and never
 // uses a number twice. Use an activity only with the arbiter that began it.
@@ -32,12 +32,7 @@ Refused<Kind: Shown> is Shown {
 }
 
 // Keeps track of the activities that compete for one thing.
-pub type Arbiter<Kind: Key + Copy + Owned> {
-  rules: Rules<Kind>,
-  places: Map<Activity<Kind>, Place>,  // These are in the order that they began.
-  last_number: Int,
-  last_turn: Int,
-}
+pub type Arbiter<Kind: Key + Copy + Owned> { roster: Roster<Kind>, last_number: Int }
 
 // `effect` is the table, which is given the newcomer's kind and then the holder's. This fails if
 // the table would let the two kinds of an `exclusive` pair be active together.
@@ -45,20 +40,20 @@ pub fn Arbiter.new(
   take effect: fn(Kind, Kind) -> Effect,
   exclusive: [(Kind, Kind)] = [],
 ) -> Arbiter<Kind> fails Conflict<Kind> {
-  Arbiter { rules: Rules.new(effect, exclusive), places: Map(), last_number: 0, last_turn: 0 }
+  roster = Roster { rules: Rules.new(effect, exclusive), places: Map(), last_turn: 0 }
+  Arbiter { roster, last_number: 0 }
 }
 
 // Begins an activity, which may have to wait. If a holder refuses it, this fails and nothing
 // changes.
 pub fn Arbiter.begin(edit self, kind: Kind) -> Begun<Kind> fails Refused<Kind> {
-  refusers = @refusers(kind)
+  refusers = @roster.refusers(kind)
   if not refusers.is_empty() { fail Refused { kind, by: refusers } }
 
   before = @states()
   @last_number += 1
   activity = Activity { kind, number: @last_number }
-  @places[activity] = :queued
-  @admit_all_ready()
+  @roster.add(activity)
 
   // It may already have been ended by a waiting activity that it set free.
   var after = @states()
@@ -71,61 +66,15 @@ pub fn Arbiter.begin(edit self, kind: Kind) -> Begun<Kind> fails Refused<Kind> {
 // and then there are none.
 pub fn Arbiter.end(edit self, activity: Activity<Kind>) -> List<Change<Kind>> {
   before = @states()
-  @places.retain((other, _) => other != activity)
-  @admit_all_ready()
+  @roster.remove(activity)
   changes_between(before, @states())
 }
 
-pub fn Arbiter.state(self, activity: Activity<Kind>) -> State {
-  place = @places.get(activity) else return :ended
-  if @is_restrained(activity.kind, place, :keeps_waiting) { return :waiting }
-  if @is_restrained(activity.kind, place, :suspends) { return :suspended }
-  if @is_restrained(activity.kind, place, :dims) { :dimmed } else { :full }
-}
+pub fn Arbiter.state(self, activity: Activity<Kind>) -> State { @roster.state(activity) }
 
 // Returns the state of each activity that hasn't ended, oldest first.
 pub fn Arbiter.states(self) -> Map<Activity<Kind>, State> {
   var states = Map<Activity<Kind>, State>()
-  for activity, _ in @places { states[activity] = @state(activity) }
+  for activity, _ in @roster.places { states[activity] = @state(activity) }
   states
-}
-
-fn Arbiter.refusers(self, kind: Kind) -> List<Activity<Kind>> {
-  @places.filter_map((other, place) => {
-    if place is :holding(_) and @rules.effect(kind, other.kind) == :refuse { other } else { none }
-  })
-}
-
-fn Arbiter.is_restrained(self, kind: Kind, place: Place, how: How) -> Bool {
-  @places.any((other, other_place) => {
-    other_place is :holding(turn) and @rules.restraint(other.kind, turn, kind, place) == how
-  })
-}
-
-// The search starts again after each admission, since that may end a holder that an older activity
-// was waiting for.
-fn Arbiter.admit_all_ready(edit self) {
-  while @oldest_ready() is some(activity) { @admit(activity) }
-}
-
-// Each kind is asked about only once, or else releasing a long queue would take cubic time.
-fn Arbiter.oldest_ready(self) -> Activity<Kind>? {
-  var blocked = Set<Kind>()
-  for activity, place in @places {
-    if place is not :queued or blocked.has(activity.kind) { continue }
-    if not @is_restrained(activity.kind, place, :keeps_waiting) { return activity }
-    blocked.add(activity.kind)
-  }
-
-  none
-}
-
-// Makes a queued activity the newest holder, and removes the holders that it ends.
-fn Arbiter.admit(edit self, activity: Activity<Kind>) {
-  @places.retain((other, place) => {
-    place is :queued or @rules.effect(activity.kind, other.kind) != :end
-  })
-
-  @last_turn += 1
-  @places[activity] = :holding(@last_turn)
 }
