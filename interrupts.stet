@@ -6,7 +6,7 @@
 
 pub module
 
-part rules, restraints, roster, changes, explanations
+part rules, restraints, roster, changes, explanations, terms, laws
 
 // One run of a kind, such as one phone call. An arbiter numbers its activities from 1, and never
 // uses a number twice. Use an activity only with the arbiter that began it.
@@ -33,6 +33,8 @@ Refused<Kind: Shown> is Shown {
 
 // Keeps track of the activities that compete for one thing.
 pub type Arbiter<Kind: Key + Copy + Owned> { roster: Roster<Kind>, last_number: Int }
+  claim @roster.is_sound() and @roster.is_settled()
+  claim every activity, _ in @roster.places { activity.number <= @last_number }
 
 // `effect` is the table, which is given the newcomer's kind and then the holder's. This fails if
 // the table would let the two kinds of an `exclusive` pair be active together.
@@ -40,6 +42,16 @@ pub fn Arbiter.new(
   take effect: fn(Kind, Kind) -> Effect,
   exclusive: [(Kind, Kind)] = [],
 ) -> Arbiter<Kind> fails Conflict<Kind> {
+  spec cell = old effect
+
+  claim succeeds
+    == every (a, b) in exclusive { keeps_apart(cell(a, b)) and keeps_apart(cell(b, a)) }
+  claim if succeeds {
+    identical(result.roster.rules.effect, cell)
+      and result.roster.rules.exclusive == exclusive
+      and result.roster.places.is_empty()
+  }
+
   roster = Roster { rules: Rules.new(effect, exclusive), places: Map(), last_turn: 0 }
   Arbiter { roster, last_number: 0 }
 }
@@ -47,6 +59,14 @@ pub fn Arbiter.new(
 // Begins an activity, which may have to wait. If a holder refuses it, this fails and nothing
 // changes.
 pub fn Arbiter.begin(edit self, kind: Kind) -> Begun<Kind> fails Refused<Kind> {
+  // It's refused exactly when the table says so, and then nothing changes.
+  claim fails == any holder, place in old @roster.places {
+    place is :holding(_) and (old self).roster.rules.effect(kind, holder.kind) == :refuse
+  }
+
+  claim if fails { identical(self, old self) }
+  claim identical(@roster.rules, old @roster.rules) and @roster.keeps_restraints(old @roster)
+
   refusers = @roster.refusers(kind)
   if not refusers.is_empty() { fail Refused { kind, by: refusers } }
 
@@ -65,6 +85,9 @@ pub fn Arbiter.begin(edit self, kind: Kind) -> Begun<Kind> fails Refused<Kind> {
 // include its own. It may have ended already, as when a sound finishes just as a newcomer ends it,
 // and then there are none.
 pub fn Arbiter.end(edit self, activity: Activity<Kind>) -> List<Change<Kind>> {
+  claim @state(activity) == :ended
+  claim identical(@roster.rules, old @roster.rules) and @roster.keeps_restraints(old @roster)
+
   before = @states()
   @roster.remove(activity)
   changes_between(before, @states())

@@ -12,20 +12,43 @@ type Roster<Kind: Key + Copy + Owned> {
 
 // A newcomer joins the queue, and leaves it at once if it has nothing to wait for.
 fn Roster.add(edit self, activity: Activity<Kind>) {
+  proved require @is_sound() and not @places.has(activity)
+  claim @is_sound() and @is_settled()
+  claim identical(@rules, old @rules) and @keeps_places(old self)
+  claim every other, _ in @places { other == activity or (old @places).has(other) }
+
   @places[activity] = :queued
   @admit_all_ready()
 }
 
 fn Roster.remove(edit self, activity: Activity<Kind>) {
+  proved require @is_sound()
+  claim @is_sound() and @is_settled()
+  claim identical(@rules, old @rules) and @keeps_places(old self)
+  claim every other, _ in @places { other != activity and (old @places).has(other) }
+
   @places.retain((other, _) => other != activity)
   @admit_all_ready()
 }
 
 fn Roster.state(self, activity: Activity<Kind>) -> State {
+  claim result
+    == if not @places.has(activity) {
+      State.ended
+    } else if @has_restraint(activity, :keeps_waiting) {
+      State.waiting
+    } else if @has_restraint(activity, :suspends) {
+      State.suspended
+    } else if @has_restraint(activity, :dims) {
+      State.dimmed
+    } else {
+      State.full
+    }
+
   place = @places.get(activity) else return :ended
-  if @is_restrained(activity.kind, place, :keeps_waiting) { return :waiting }
-  if @is_restrained(activity.kind, place, :suspends) { return :suspended }
-  if @is_restrained(activity.kind, place, :dims) { :dimmed } else { :full }
+  if @is_restrained(activity, place, :keeps_waiting) { return :waiting }
+  if @is_restrained(activity, place, :suspends) { return :suspended }
+  if @is_restrained(activity, place, :dims) { :dimmed } else { :full }
 }
 
 fn Roster.refusers(self, kind: Kind) -> List<Activity<Kind>> {
@@ -34,24 +57,53 @@ fn Roster.refusers(self, kind: Kind) -> List<Activity<Kind>> {
   })
 }
 
-fn Roster.is_restrained(self, kind: Kind, place: Place, how: How) -> Bool {
+fn Roster.is_restrained(self, activity: Activity<Kind>, place: Place, how: How) -> Bool {
+  proved require @places.get(activity) == place
+  claim result == @has_restraint(activity, how)
+
   @places.any((other, other_place) => {
-    other_place is :holding(turn) and @rules.restraint(other.kind, turn, kind, place) == how
+    other_place is :holding(turn)
+      and @rules.restraint(other.kind, turn, activity.kind, place) == how
   })
 }
 
 // The search starts again after each admission, since that may end a holder that an older activity
 // was waiting for.
 fn Roster.admit_all_ready(edit self) {
-  while @oldest_ready() is some(activity) { @admit(activity) }
+  proved require @is_sound()
+  claim @is_sound() and @is_settled()
+  claim identical(@rules, old @rules) and @keeps_places(old self)
+  claim every activity, _ in @places { (old @places).has(activity) }
+
+  while @oldest_ready() is some(activity) {
+    invariant @is_sound() and identical(@rules, old @rules) and @keeps_places(old self)
+    invariant every other, _ in @places { (old @places).has(other) }
+
+    @admit(activity)
+  }
 }
 
 // Each kind is asked about only once, or else releasing a long queue would take cubic time.
 fn Roster.oldest_ready(self) -> Activity<Kind>? {
+  claim if result is some(ready) {
+    @places.get(ready) is some(:queued)
+      and every holder, _ in @places { not @blocks(holder, ready.kind) }
+  } else {
+    @is_settled()
+  }
+
   var blocked = Set<Kind>()
   for activity, place in @places {
+    invariant every kind in blocked {
+      any holder, _ in @places { @blocks(holder, kind) }
+    }
+
+    invariant every other, its_place in @places {
+      if not _rest.has(other) and its_place is :queued { blocked.has(other.kind) }
+    }
+
     if place is not :queued or blocked.has(activity.kind) { continue }
-    if not @is_restrained(activity.kind, place, :keeps_waiting) { return activity }
+    if not @is_restrained(activity, place, :keeps_waiting) { return activity }
     blocked.add(activity.kind)
   }
 
@@ -60,6 +112,11 @@ fn Roster.oldest_ready(self) -> Activity<Kind>? {
 
 // Makes a queued activity the newest holder, and removes the holders that it ends.
 fn Roster.admit(edit self, activity: Activity<Kind>) {
+  proved require @is_sound() and @places.get(activity) is some(:queued)
+  proved require every holder, _ in @places { not @blocks(holder, activity.kind) }
+  claim @is_sound() and identical(@rules, old @rules)
+  claim every other, place in @places { other == activity or (old @places).get(other) == place }
+
   @places.retain((other, place) => {
     place is :queued or @rules.effect(activity.kind, other.kind) != :end
   })

@@ -1,0 +1,86 @@
+// The terms that the claims are written in. They're never compiled, and they call none of the code
+// that they describe.
+
+part of interrupts
+
+spec fn keeps_apart(effect: Effect) -> Bool { effect is :suspend | :end | :wait | :refuse }
+
+spec fn is_active(state: State) -> Bool { state is :full | :dimmed }
+
+// Whether a holder would stop an activity of this kind from being admitted.
+spec fn Roster.blocks(self, holder: Activity<Kind>, kind: Kind) -> Bool {
+  @places.get(holder) is some(:holding(_)) and @rules.effect(kind, holder.kind) is :wait | :refuse
+}
+
+// No two holders have the same turn, and the table let each one join all the earlier ones.
+spec fn Roster.is_sound(self) -> Bool {
+  every a, a_place in @places {
+    if a_place is :holding(a_turn) {
+      a_turn <= @last_turn and every b, b_place in @places {
+        if b != a and b_place is :holding(b_turn) and b_turn <= a_turn {
+          b_turn < a_turn
+            and @rules.effect(a.kind, b.kind) is :share | :dim | :start_dimmed | :suspend
+        }
+      }
+    }
+  }
+}
+
+// Each queued activity has something to wait for.
+spec fn Roster.is_settled(self) -> Bool {
+  every activity, place in @places {
+    if place is :queued {
+      any holder, _ in @places { @blocks(holder, activity.kind) }
+    }
+  }
+}
+
+// Whether a holder is restraining an activity in this way.
+spec fn Roster.restrains(self, holder: Activity<Kind>, activity: Activity<Kind>, how: How) -> Bool {
+  match how {
+    :dims => @joined_with(holder, activity, :dim) or @joined_with(activity, holder, :start_dimmed)
+    :suspends => @joined_with(holder, activity, :suspend)
+    :keeps_waiting => @places.get(activity) is some(:queued) and @blocks(holder, activity.kind)
+  }
+}
+
+// Whether both are holders, `later` was admitted after `earlier`, and this is their cell.
+spec fn Roster.joined_with(
+  self,
+  later: Activity<Kind>,
+  earlier: Activity<Kind>,
+  effect: Effect,
+) -> Bool {
+  @places.get(later) is some(:holding(later_turn))
+    and @places.get(earlier) is some(:holding(earlier_turn))
+    and earlier_turn < later_turn
+    and @rules.effect(later.kind, earlier.kind) == effect
+}
+
+spec fn Roster.has_restraint(self, activity: Activity<Kind>, how: How) -> Bool {
+  any holder, _ in @places { @restrains(holder, activity, how) }
+}
+
+// Whether every restraint from before is still in force, unless one of its two parties has gone.
+spec fn Roster.keeps_restraints(self, before: Roster<Kind>) -> Bool {
+  every activity, _ in @places {
+    every holder, _ in @places {
+      every how: How {
+        if before.restrains(holder, activity, how) { @restrains(holder, activity, how) }
+      }
+    }
+  }
+}
+
+// The same rule in a form that's kept by each admission: a holder keeps its turn, and an activity
+// stays queued for as long as a holder that blocked it is there.
+spec fn Roster.keeps_places(self, before: Roster<Kind>) -> Bool {
+  every activity, place in @places {
+    match before.places.get(activity) {
+      some(:holding(turn)) => place == :holding(turn)
+      some(:queued) => place is :queued
+        or every holder, _ in @places { not before.blocks(holder, activity.kind) }
+      none => true
+    }
+  }
+}
