@@ -20,12 +20,51 @@ fn changes_between<Kind: Key + Copy + Owned>(
   before: Map<Activity<Kind>, State>,
   after: Map<Activity<Kind>, State>,
 ) -> List<Change<Kind>> {
+  proved require every _, state in before { state != :ended }
+  claim leads_between(result, before, after)
+
   var making_room = List<Change<Kind>>(), taking_room = List<Change<Kind>>()
   for activity, from in before {
+    invariant every change in making_room {
+      change.from != change.to
+        and change.from == before.get(change.activity)
+        and not after.has(change.activity)
+        and change.to == :ended
+    }
+
+    invariant every other, _ in before {
+      _rest.has(other) or after.has(other) or any change in making_room { change.activity == other }
+    }
+
     if not after.has(activity) { making_room.push(Change { activity, from, to: :ended }) }
   }
 
   for activity, to in after {
+    invariant every it in making_room {
+      it.from != it.to
+        and it.from == before.get(it.activity)
+        and it.to == (after.get(it.activity) else :ended)
+        and not is_rise(it)
+    }
+
+    invariant every it in taking_room {
+      it.from != it.to
+        and it.from == before.get(it.activity)
+        and it.to == (after.get(it.activity) else :ended)
+        and is_rise(it)
+    }
+
+    invariant every other, _ in before {
+      after.has(other) or any it in making_room { it.activity == other }
+    }
+
+    invariant every other, state in after {
+      _rest.has(other)
+        or before.get(other) == state
+        or (any it in making_room { it.activity == other })
+        or any it in taking_room { it.activity == other }
+    }
+
     change = Change { activity, from: before.get(activity), to }
     if change.from == to { continue }
     if change.takes_room() { taking_room.push(change) } else { making_room.push(change) }

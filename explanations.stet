@@ -14,13 +14,26 @@ pub data Explanation<Kind: Key + Copy + Owned> {
 }
 
 pub fn Arbiter.explain(self, activity: Activity<Kind>) -> Explanation<Kind> {
+  claim result.activity == activity and result.state == @state(activity)
+  claim every restraint: Restraint<Kind> {
+    result.restraints.has(restraint) == @roster.restrains(restraint.by, activity, restraint.how)
+  }
+
   Explanation { activity, state: @state(activity), restraints: @roster.restraints_on(activity) }
 }
 
 fn Roster.restraints_on(self, activity: Activity<Kind>) -> List<Restraint<Kind>> {
+  claim every restraint: Restraint<Kind> {
+    result.has(restraint) == @restrains(restraint.by, activity, restraint.how)
+  }
+
   place = @places.get(activity) else return []
   var restraints = List<Restraint<Kind>>()
   for by, its_place in @places {
+    invariant every it: Restraint<Kind> {
+      restraints.has(it) == (not _rest.has(it.by) and @restrains(it.by, activity, it.how))
+    }
+
     :holding(turn) = its_place else continue
     how = @rules.restraint(by.kind, turn, activity.kind, place) else continue
     restraints.push(Restraint { by, how })

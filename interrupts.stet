@@ -66,6 +66,16 @@ pub fn Arbiter.begin(edit self, kind: Kind) -> Begun<Kind> fails Refused<Kind> {
 
   claim if fails { identical(self, old self) }
   claim identical(@roster.rules, old @roster.rules) and @roster.keeps_restraints(old @roster)
+  claim if succeeds {
+    leads_between(result.changes, (old self).states(), @states())
+  }
+
+  claim if succeeds {
+    result.activity.kind == kind
+      and result.activity.number == @last_number
+      and @last_number > old @last_number
+      and any change in result.changes { change.activity == result.activity }
+  }
 
   refusers = @roster.refusers(kind)
   if not refusers.is_empty() { fail Refused { kind, by: refusers } }
@@ -87,6 +97,7 @@ pub fn Arbiter.begin(edit self, kind: Kind) -> Begun<Kind> fails Refused<Kind> {
 pub fn Arbiter.end(edit self, activity: Activity<Kind>) -> List<Change<Kind>> {
   claim @state(activity) == :ended
   claim identical(@roster.rules, old @roster.rules) and @roster.keeps_restraints(old @roster)
+  claim leads_between(result, (old self).states(), @states())
 
   before = @states()
   @roster.remove(activity)
@@ -97,6 +108,10 @@ pub fn Arbiter.state(self, activity: Activity<Kind>) -> State { @roster.state(ac
 
 // Returns the state of each activity that hasn't ended, oldest first.
 pub fn Arbiter.states(self) -> Map<Activity<Kind>, State> {
+  claim every activity: Activity<Kind> {
+    result.get(activity) == if @roster.places.has(activity) { some(@state(activity)) } else { none }
+  }
+
   var states = Map<Activity<Kind>, State>()
   for activity, _ in @roster.places { states[activity] = @state(activity) }
   states

@@ -11,3 +11,50 @@ pub proof fn exclusive_kinds_are_never_active_together<Kind: Key + Copy + Owned>
 
   claim not (is_active(arbiter.state(a)) and is_active(arbiter.state(b)))
 }
+
+// `begin` and `end` claim the first two of these conditions for the changes that they return.
+pub proof fn exclusive_kinds_stay_apart_between_changes<Kind: Key + Copy + Owned>(
+  before: Arbiter<Kind>,
+  after: Arbiter<Kind>,
+  changes: [Change<Kind>],
+  done: Size,
+  a: Activity<Kind>,
+  b: Activity<Kind>,
+) {
+  require identical(before.roster.rules, after.roster.rules)
+  require leads_between(changes, before.states(), after.states())
+  require done <= changes.size and a != b and before.roster.rules.exclusive.has((a.kind, b.kind))
+
+  claim not (is_active_after(changes[..done], before.states(), a)
+    and is_active_after(changes[..done], before.states(), b))
+
+  exclusive_kinds_are_never_active_together(before, a, b)
+  exclusive_kinds_are_never_active_together(after, a, b)
+}
+
+// With the claim of `begin` and `end` that no restraint is lifted early, this says that an activity
+// returns to full strength just when the last of them has gone.
+pub proof fn full_strength_means_unrestrained<Kind: Key + Copy + Owned>(
+  arbiter: Arbiter<Kind>,
+  activity: Activity<Kind>,
+) {
+  spec roster = arbiter.roster
+
+  claim (arbiter.state(activity) == :full)
+    == (roster.places.has(activity)
+      and not roster.has_restraint(activity, :dims)
+      and not roster.has_restraint(activity, :suspends)
+      and not roster.has_restraint(activity, :keeps_waiting))
+}
+
+pub proof fn whatever_is_held_back_has_a_reason<Kind: Key + Copy + Owned>(
+  arbiter: Arbiter<Kind>,
+  activity: Activity<Kind>,
+) {
+  spec explanation = arbiter.explain(activity)
+
+  claim explanation.restraints.is_empty() == (explanation.state is :full | :ended)
+  claim every restraint in explanation.restraints {
+    restraint.by != activity and arbiter.state(restraint.by) is :full | :dimmed | :suspended
+  }
+}

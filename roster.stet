@@ -76,6 +76,7 @@ fn Roster.admit_all_ready(edit self) {
   claim every activity, _ in @places { (old @places).has(activity) }
 
   while @oldest_ready() is some(activity) {
+    decreases @places.count((_, place) => place is :queued)
     invariant @is_sound() and identical(@rules, old @rules) and @keeps_places(old self)
     invariant every other, _ in @places { (old @places).has(other) }
 
@@ -115,6 +116,8 @@ fn Roster.admit(edit self, activity: Activity<Kind>) {
   proved require @is_sound() and @places.get(activity) is some(:queued)
   proved require every holder, _ in @places { not @blocks(holder, activity.kind) }
   claim @is_sound() and identical(@rules, old @rules)
+  claim @places.count((_, place) => place is :queued)
+    < (old @places).count((_, place) => place is :queued)
   claim every other, place in @places { other == activity or (old @places).get(other) == place }
 
   @places.retain((other, place) => {

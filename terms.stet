@@ -84,3 +84,47 @@ spec fn Roster.keeps_places(self, before: Roster<Kind>) -> Bool {
     }
   }
 }
+
+// Whether a change leaves its activity active, and stronger than it was.
+spec fn is_rise<Kind: Key + Copy + Owned>(change: Change<Kind>) -> Bool {
+  is_active(change.to) and change.from is not some(:full)
+}
+
+// Whether these changes lead from one set of states to another. Each activity whose state differs
+// has a change that says so, there are no others, and the rises come last.
+spec fn leads_between<Kind: Key + Copy + Owned>(
+  changes: [Change<Kind>],
+  before: Map<Activity<Kind>, State>,
+  after: Map<Activity<Kind>, State>,
+) -> Bool {
+  (every change in changes {
+    change.from != change.to
+      and change.from == before.get(change.activity)
+      and change.to == (after.get(change.activity) else :ended)
+  })
+    and (every activity, from in before {
+      (after.get(activity) else :ended) == from
+        or any change in changes { change.activity == activity }
+    })
+    and (every activity, _ in after {
+      before.has(activity) or any change in changes { change.activity == activity }
+    })
+    and every j in 0..changes.size {
+      every i in 0..j {
+        if is_rise(changes[i]) { is_rise(changes[j]) }
+      }
+    }
+}
+
+// Whether a caller has an activity active once it has carried out just these changes.
+spec fn is_active_after<Kind: Key + Copy + Owned>(
+  done: [Change<Kind>],
+  before: Map<Activity<Kind>, State>,
+  activity: Activity<Kind>,
+) -> Bool {
+  if done.last_where(change => change.activity == activity) is some(change) {
+    is_active(change.to)
+  } else {
+    is_active(before.get(activity) else :ended)
+  }
+}
