@@ -33,7 +33,7 @@ Refused<Kind: Shown> is Shown {
 
 // Keeps track of the activities that compete for one thing.
 pub type Arbiter<Kind: Key + Copy + Owned> { roster: Roster<Kind>, last_number: Int }
-  claim @roster.is_sound() and @roster.is_settled()
+  claim @roster.rules.is_consistent() and @roster.is_sound() and @roster.is_settled()
   claim every activity, _ in @roster.places { activity.number <= @last_number }
 
 // `effect` is the table, which is given the newcomer's kind and then the holder's. This fails if

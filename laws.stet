@@ -25,6 +25,10 @@ pub proof fn exclusive_kinds_stay_apart_between_changes<Kind: Key + Copy + Owned
   require leads_between(changes, before.states(), after.states())
   require done <= changes.size and a != b and before.roster.rules.exclusive.has((a.kind, b.kind))
 
+  // The user's table is code, which could panic.
+  require before.state(a) returns _ and before.state(b) returns _
+  require after.state(a) returns _ and after.state(b) returns _
+
   claim not (is_active_after(changes[..done], before.states(), a)
     and is_active_after(changes[..done], before.states(), b))
 

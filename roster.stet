@@ -32,18 +32,7 @@ fn Roster.remove(edit self, activity: Activity<Kind>) {
 }
 
 fn Roster.state(self, activity: Activity<Kind>) -> State {
-  claim result
-    == if not @places.has(activity) {
-      State.ended
-    } else if @has_restraint(activity, :keeps_waiting) {
-      State.waiting
-    } else if @has_restraint(activity, :suspends) {
-      State.suspended
-    } else if @has_restraint(activity, :dims) {
-      State.dimmed
-    } else {
-      State.full
-    }
+  claim result == @due_state(activity)
 
   place = @places.get(activity) else return :ended
   if @is_restrained(activity, place, :keeps_waiting) { return :waiting }

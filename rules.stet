@@ -32,7 +32,6 @@ type Rules<Kind: Key + Copy + Owned> {
   effect: fn(Kind, Kind) -> Effect,
   exclusive: List<(Kind, Kind)>,
 }
-  claim every (a, b) in @exclusive { keeps_apart(@effect(a, b)) and keeps_apart(@effect(b, a)) }
 
 fn Rules.new(take effect: fn(Kind, Kind) -> Effect, exclusive: [(Kind, Kind)]) -> Rules<Kind> {
   for (a, b) in exclusive {

@@ -5,6 +5,10 @@ part of interrupts
 
 spec fn keeps_apart(effect: Effect) -> Bool { effect is :suspend | :end | :wait | :refuse }
 
+spec fn Rules.is_consistent(self) -> Bool {
+  every (a, b) in @exclusive { keeps_apart(@effect(a, b)) and keeps_apart(@effect(b, a)) }
+}
+
 spec fn is_active(state: State) -> Bool { state is :full | :dimmed }
 
 // Whether a holder would stop an activity of this kind from being admitted.
@@ -59,6 +63,14 @@ spec fn Roster.joined_with(
 
 spec fn Roster.has_restraint(self, activity: Activity<Kind>, how: How) -> Bool {
   any holder, _ in @places { @restrains(holder, activity, how) }
+}
+
+// The strongest restraint decides.
+spec fn Roster.due_state(self, activity: Activity<Kind>) -> State {
+  if not @places.has(activity) { return :ended }
+  if @has_restraint(activity, :keeps_waiting) { return :waiting }
+  if @has_restraint(activity, :suspends) { return :suspended }
+  if @has_restraint(activity, :dims) { :dimmed } else { :full }
 }
 
 // Whether every restraint from before is still in force, unless one of its two parties has gone.
