@@ -25,13 +25,6 @@ fn changes_between<Kind: Key + Copy + Owned>(
 
   var making_room = List<Change<Kind>>(), taking_room = List<Change<Kind>>()
   for activity, from in before {
-    invariant every change in making_room {
-      change.from != change.to
-        and change.from == before.get(change.activity)
-        and not after.has(change.activity)
-        and change.to == :ended
-    }
-
     invariant every other, _ in before {
       _rest.has(other) or after.has(other) or any change in making_room { change.activity == other }
     }

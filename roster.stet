@@ -67,7 +67,6 @@ fn Roster.admit_all_ready(edit self) {
   while @oldest_ready() is some(activity) {
     decreases @places.count((_, place) => place is :queued)
     invariant @is_sound() and identical(@rules, old @rules) and @keeps_places(old self)
-    invariant every other, _ in @places { (old @places).has(other) }
 
     @admit(activity)
   }
@@ -86,10 +85,6 @@ fn Roster.oldest_ready(self) -> Activity<Kind>? {
   for activity, place in @places {
     invariant every kind in blocked {
       any holder, _ in @places { @blocks(holder, kind) }
-    }
-
-    invariant every other, its_place in @places {
-      if not _rest.has(other) and its_place is :queued { blocked.has(other.kind) }
     }
 
     if place is not :queued or blocked.has(activity.kind) { continue }
