@@ -5,8 +5,8 @@ part of interrupts
 // One holder that's restraining an activity.
 pub data Restraint<Kind: Key + Copy + Owned> { by: Activity<Kind>, how: How }
 
-// `restraints` is oldest first, and has every holder that has to go before the activity is at full
-// strength. So for a suspended activity, it also has those that would leave it dimmed.
+// `restraints` has every holder that's restraining the activity now, oldest first. So for a
+// suspended activity, it also has those that would leave it dimmed.
 pub data Explanation<Kind: Key + Copy + Owned> {
   activity: Activity<Kind>,
   state: State,
