@@ -35,6 +35,12 @@ Refused<Kind: Shown> is Shown {
 pub type Arbiter<Kind: Key + Copy + Owned> { roster: Roster<Kind>, last_number: Int }
   claim @roster.rules.is_consistent() and @roster.is_sound() and @roster.is_settled()
   claim every activity, _ in @roster.places { activity.number <= @last_number }
+  // No call frees a number to be used again, or brings back an activity that has ended.
+  claim every method {
+    @last_number >= old @last_number and every activity, _ in @roster.places {
+      (old @roster.places).has(activity) or not (old self).has_issued(activity)
+    }
+  }
 
 // `effect` is the table, which is given the newcomer's kind and then the holder's. This fails if
 // the table would let the two kinds of an `exclusive` pair be active together.
@@ -50,6 +56,7 @@ pub fn Arbiter.new(
     identical(result.roster.rules.effect, cell)
       and result.roster.rules.exclusive == exclusive
       and result.roster.places.is_empty()
+      and result.last_number == 0
   }
 
   roster = Roster { rules: Rules.new(effect, exclusive), places: Map(), last_turn: 0 }
@@ -73,7 +80,7 @@ pub fn Arbiter.begin(edit self, kind: Kind) -> Begun<Kind> fails Refused<Kind> {
   claim if succeeds {
     result.activity.kind == kind
       and result.activity.number == @last_number
-      and @last_number > old @last_number
+      and @last_number == old @last_number + 1
       and any change in result.changes { change.activity == result.activity }
   }
 
@@ -95,7 +102,7 @@ pub fn Arbiter.begin(edit self, kind: Kind) -> Begun<Kind> fails Refused<Kind> {
 // include its own. It may have ended already, as when a sound finishes just as a newcomer ends it,
 // and then there are none.
 pub fn Arbiter.end(edit self, activity: Activity<Kind>) -> List<Change<Kind>> {
-  claim @state(activity) == :ended
+  claim @state(activity) == :ended and @last_number == old @last_number
   claim identical(@roster.rules, old @roster.rules) and @roster.keeps_restraints(old @roster)
   claim leads_between(result, (old self).states(), @states())
 
@@ -104,7 +111,11 @@ pub fn Arbiter.end(edit self, activity: Activity<Kind>) -> List<Change<Kind>> {
   changes_between(before, @states())
 }
 
-pub fn Arbiter.state(self, activity: Activity<Kind>) -> State { @roster.state(activity) }
+pub fn Arbiter.state(self, activity: Activity<Kind>) -> State {
+  claim result == @roster.due_state(activity)
+
+  @roster.state(activity)
+}
 
 // Returns the state of each activity that hasn't ended, oldest first.
 pub fn Arbiter.states(self) -> Map<Activity<Kind>, State> {

@@ -11,6 +11,11 @@ spec fn Rules.is_consistent(self) -> Bool {
 
 spec fn is_active(state: State) -> Bool { state is :full | :dimmed }
 
+// Whether the arbiter has used this activity's number.
+pub spec fn Arbiter.has_issued(self, activity: Activity<Kind>) -> Bool {
+  activity.number <= @last_number
+}
+
 // Whether a holder would stop an activity of this kind from being admitted.
 spec fn Roster.blocks(self, holder: Activity<Kind>, kind: Kind) -> Bool {
   @places.get(holder) is some(:holding(_)) and @rules.effect(kind, holder.kind) is :wait | :refuse

@@ -102,3 +102,15 @@ test "a waiting activity outlasts a holder that would refuse it" {
   _ = arbiter.end(call)
   expect arbiter.state(chime) == :full
 }
+
+test "a late end doesn't reach a new activity, however often the arbiter has been empty" {
+  var arbiter = speaker()
+  first = arbiter.begin(:music).activity
+  _ = arbiter.end(first)
+  for number in 2..=1100 {
+    music = arbiter.begin(:music).activity
+    expect music.number == number
+    expect arbiter.end(first).is_empty() and arbiter.state(music) == :full
+    _ = arbiter.end(music)
+  }
+}
