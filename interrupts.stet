@@ -6,7 +6,7 @@
 
 pub module
 
-part rules, restraints, roster, changes, explanations, terms, laws
+part rules, restraints, roster, changes, explanations, terms, outcomes, laws
 
 // One run of a kind, such as one phone call. An arbiter numbers its activities from 1, and never
 // uses a number twice. Use an activity only with the arbiter that began it.
@@ -74,6 +74,10 @@ pub fn Arbiter.begin(edit self, kind: Kind) -> Begun<Kind> fails Refused<Kind> {
   claim if fails { identical(self, old self) }
   claim identical(@roster.rules, old @roster.rules) and @roster.keeps_restraints(old @roster)
   claim if succeeds {
+    @roster.seats() == (old @roster).seats_after_begin(result.activity)
+  }
+
+  claim if succeeds {
     leads_between(result.changes, (old self).states(), @states())
   }
 
@@ -104,6 +108,7 @@ pub fn Arbiter.begin(edit self, kind: Kind) -> Begun<Kind> fails Refused<Kind> {
 pub fn Arbiter.end(edit self, activity: Activity<Kind>) -> List<Change<Kind>> {
   claim @state(activity) == :ended and @last_number == old @last_number
   claim identical(@roster.rules, old @roster.rules) and @roster.keeps_restraints(old @roster)
+  claim @roster.seats() == (old @roster).seats_after_end(activity)
   claim leads_between(result, (old self).states(), @states())
 
   before = @states()

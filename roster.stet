@@ -12,10 +12,11 @@ type Roster<Kind: Key + Copy + Owned> {
 
 // A newcomer joins the queue, and leaves it at once if it has nothing to wait for.
 fn Roster.add(edit self, activity: Activity<Kind>) {
-  proved require @is_sound() and not @places.has(activity)
+  proved require @is_sound() and every other, _ in @places { other.number < activity.number }
   claim @is_sound() and @is_settled()
   claim identical(@rules, old @rules) and @keeps_places(old self)
   claim every other, _ in @places { other == activity or (old @places).has(other) }
+  claim @seats() == (old self).seats_after_begin(activity)
 
   @places[activity] = :queued
   @admit_all_ready()
@@ -26,8 +27,10 @@ fn Roster.remove(edit self, activity: Activity<Kind>) {
   claim @is_sound() and @is_settled()
   claim identical(@rules, old @rules) and @keeps_places(old self)
   claim every other, _ in @places { other != activity and (old @places).has(other) }
+  claim @seats() == (old self).seats_after_end(activity)
 
   @places.retain((other, _) => other != activity)
+  prove @seats() == (old self).seats().filter(seat => seat.activity != activity)
   @admit_all_ready()
 }
 
@@ -63,10 +66,13 @@ fn Roster.admit_all_ready(edit self) {
   claim @is_sound() and @is_settled()
   claim identical(@rules, old @rules) and @keeps_places(old self)
   claim every activity, _ in @places { (old @places).has(activity) }
+  claim @seats() == @rules.served((old self).seats(), old @last_turn)
 
   while @oldest_ready() is some(activity) {
     decreases @places.count((_, place) => place is :queued)
     invariant @is_sound() and identical(@rules, old @rules) and @keeps_places(old self)
+    invariant @rules.served(@seats(), @last_turn)
+      == @rules.served((old self).seats(), old @last_turn)
 
     @admit(activity)
   }
@@ -74,6 +80,7 @@ fn Roster.admit_all_ready(edit self) {
 
 // Each kind is asked about only once, or else releasing a long queue would take cubic time.
 fn Roster.oldest_ready(self) -> Activity<Kind>? {
+  claim result == @rules.next_up(@seats())
   claim if result is some(ready) {
     @places.get(ready) is some(:queued)
       and every holder, _ in @places { not @blocks(holder, ready.kind) }
@@ -81,12 +88,25 @@ fn Roster.oldest_ready(self) -> Activity<Kind>? {
     @is_settled()
   }
 
+  spec seats = @seats()
+  prove every at, entry in @places.entry_list() {
+    seats[at].activity == entry.key
+      and @rules.is_ready(seats, seats[at])
+        == (entry.value is :queued
+          and every holder, _ in @places { not @blocks(holder, entry.key.kind) })
+  }
+
+  spec var passed = 0
   var blocked = Set<Kind>()
   for activity, place in @places {
     invariant every kind in blocked {
       any holder, _ in @places { @blocks(holder, kind) }
     }
 
+    invariant passed + _rest.size() == seats.size and 0 <= passed
+    invariant every at in 0..passed { not @rules.is_ready(seats, seats[at]) }
+
+    spec passed += 1
     if place is not :queued or blocked.has(activity.kind) { continue }
     if not @is_restrained(activity, place, :keeps_waiting) { return activity }
     blocked.add(activity.kind)
@@ -103,11 +123,23 @@ fn Roster.admit(edit self, activity: Activity<Kind>) {
   claim @places.count((_, place) => place is :queued)
     < (old @places).count((_, place) => place is :queued)
   claim every other, place in @places { other == activity or (old @places).get(other) == place }
+  claim @last_turn == old @last_turn + 1
+  claim @seats() == @rules.admitted((old self).seats(), activity, @last_turn)
 
   @places.retain((other, place) => {
     place is :queued or @rules.effect(activity.kind, other.kind) != :end
   })
 
+  spec left = @seats()
+  prove left == (old self).seats()
+    .filter(seat => seat.turn is none or @rules.effect(activity.kind, seat.activity.kind) != :end)
+  prove @places.has(activity)
+
   @last_turn += 1
   @places[activity] = :holding(@last_turn)
+  prove @seats().size == left.size
+  prove every at, seat in left {
+    @seats()[at]
+      == if seat.activity == activity { Seat { activity, turn: @last_turn } } else { seat }
+  }
 }

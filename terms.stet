@@ -16,13 +16,22 @@ pub spec fn Arbiter.has_issued(self, activity: Activity<Kind>) -> Bool {
   activity.number <= @last_number
 }
 
+// This also says that none is listed twice.
+spec fn is_oldest_first<Kind: Key + Copy + Owned>(activities: [Activity<Kind>]) -> Bool {
+  every j in 0..activities.size {
+    every i in 0..j { activities[i].number < activities[j].number }
+  }
+}
+
 // Whether a holder would stop an activity of this kind from being admitted.
 spec fn Roster.blocks(self, holder: Activity<Kind>, kind: Kind) -> Bool {
   @places.get(holder) is some(:holding(_)) and @rules.effect(kind, holder.kind) is :wait | :refuse
 }
 
+spec fn Roster.is_sound(self) -> Bool { is_oldest_first(@places.keys()) and @has_sound_turns() }
+
 // No two holders have the same turn, and the table let each one join all the earlier ones.
-spec fn Roster.is_sound(self) -> Bool {
+spec fn Roster.has_sound_turns(self) -> Bool {
   every a, a_place in @places {
     if a_place is :holding(a_turn) {
       a_turn <= @last_turn and every b, b_place in @places {

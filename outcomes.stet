@@ -1,0 +1,48 @@
+// Exactly who is left after a call, and in what order they became holders. The claims of `begin`
+// and `end` are written in these terms, so keep them apart from the code in roster.stet.
+
+part of interrupts
+
+// An activity that hasn't ended. It has no turn while it's queued.
+spec data Seat<Kind: Key + Copy + Owned> { activity: Activity<Kind>, turn: Int? }
+
+// These are in the order that they began.
+spec fn Roster.seats(self) -> [Seat<Kind>] {
+  @places.entry_list().map(entry => Seat {
+    activity: entry.key,
+    turn: if entry.value is :holding(turn) { some(turn) } else { none },
+  })
+}
+
+spec fn Roster.seats_after_begin(self, newcomer: Activity<Kind>) -> [Seat<Kind>] {
+  @rules.served(@seats() + [Seat { activity: newcomer, turn: none }], @last_turn)
+}
+
+spec fn Roster.seats_after_end(self, ended: Activity<Kind>) -> [Seat<Kind>] {
+  @rules.served(@seats().filter(seat => seat.activity != ended), @last_turn)
+}
+
+// The oldest activity that's ready takes the next turn, until none is ready.
+spec fn Rules.served(self, seats: [Seat<Kind>], last_turn: Int) -> [Seat<Kind>] {
+  decreases seats.count(seat => seat.turn is none)
+
+  next = @next_up(seats) else return seats
+  @served(@admitted(seats, next, last_turn + 1), last_turn + 1)
+}
+
+// The first in the queue that no holder would refuse or keep waiting.
+spec fn Rules.next_up(self, seats: [Seat<Kind>]) -> Activity<Kind>? {
+  seats.first_where(seat => @is_ready(seats, seat))?.activity
+}
+
+spec fn Rules.is_ready(self, seats: [Seat<Kind>], seat: Seat<Kind>) -> Bool {
+  seat.turn is none and every other in seats {
+    other.turn is none or @effect(seat.activity.kind, other.activity.kind) is not :wait | :refuse
+  }
+}
+
+// `next` takes this turn, and the only ones to go are the holders whose cell is `end`.
+spec fn Rules.admitted(self, seats: [Seat<Kind>], next: Activity<Kind>, turn: Int) -> [Seat<Kind>] {
+  left = seats.filter(seat => seat.turn is none or @effect(next.kind, seat.activity.kind) != :end)
+  left.map(seat => if seat.activity == next { Seat { activity: next, turn } } else { seat })
+}
