@@ -22,6 +22,7 @@ fn changes_between<Kind: Key + Copy + Owned>(
 ) -> List<Change<Kind>> {
   proved require every _, state in before { state != :ended }
   claim leads_between(result, before, after)
+  claim if identical(before, after) { result.is_empty() }
 
   var making_room = List<Change<Kind>>(), taking_room = List<Change<Kind>>()
   for activity, from in before {

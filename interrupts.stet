@@ -88,6 +88,13 @@ pub fn Arbiter.begin(edit self, kind: Kind) -> Begun<Kind> fails Refused<Kind> {
       and any change in result.changes { change.activity == result.activity }
   }
 
+  // Nothing is ended unless the newcomer, or an activity that it set free, has a cell that says so.
+  claim every gone, _ in old @roster.places {
+    @roster.places.has(gone)
+      or @roster.rules.effect(kind, gone.kind) == :end
+      or any ender, _ in old @roster.places { @roster.was_ended_by(old @roster, gone, ender) }
+  }
+
   refusers = @roster.refusers(kind)
   if not refusers.is_empty() { fail Refused { kind, by: refusers } }
 
@@ -110,6 +117,18 @@ pub fn Arbiter.end(edit self, activity: Activity<Kind>) -> List<Change<Kind>> {
   claim identical(@roster.rules, old @roster.rules) and @roster.keeps_restraints(old @roster)
   claim @roster.seats() == (old @roster).seats_after_end(activity)
   claim leads_between(result, (old self).states(), @states())
+
+  // Nothing else is ended unless an activity that this set free has a cell that says so.
+  claim every gone, _ in old @roster.places {
+    gone == activity or @roster.places.has(gone) or any ender, _ in old @roster.places {
+      ender != activity and @roster.was_ended_by(old @roster, gone, ender)
+    }
+  }
+
+  // A late call does nothing.
+  claim if not (old @roster.places).has(activity) {
+    identical(self, old self) and result.is_empty()
+  }
 
   before = @states()
   @roster.remove(activity)

@@ -17,9 +17,22 @@ fn Roster.add(edit self, activity: Activity<Kind>) {
   claim identical(@rules, old @rules) and @keeps_places(old self)
   claim every other, _ in @places { other == activity or (old @places).has(other) }
   claim @seats() == (old self).seats_after_begin(activity)
+  claim every gone, _ in old @places {
+    @places.has(gone)
+      or @rules.effect(activity.kind, gone.kind) == :end
+      or any ender, _ in old @places { @was_ended_by(old self, gone, ender) }
+  }
 
   @places[activity] = :queued
+  spec joined = self
   @admit_all_ready()
+  prove every gone, _ in old @places {
+    joined.places.has(gone) and every ender, _ in joined.places {
+      if ender != activity and @was_ended_by(joined, gone, ender) {
+        (old @places).has(ender) and @was_ended_by(old self, gone, ender)
+      }
+    }
+  }
 }
 
 fn Roster.remove(edit self, activity: Activity<Kind>) {
@@ -28,10 +41,26 @@ fn Roster.remove(edit self, activity: Activity<Kind>) {
   claim identical(@rules, old @rules) and @keeps_places(old self)
   claim every other, _ in @places { other != activity and (old @places).has(other) }
   claim @seats() == (old self).seats_after_end(activity)
+  claim every gone, _ in old @places {
+    gone == activity
+      or @places.has(gone)
+      or any ender, _ in old @places { ender != activity and @was_ended_by(old self, gone, ender) }
+  }
+
+  claim if (old self).is_settled() and not (old @places).has(activity) { identical(self, old self) }
 
   @places.retain((other, _) => other != activity)
   prove @seats() == (old self).seats().filter(seat => seat.activity != activity)
+  prove if not (old @places).has(activity) { identical(self, old self) }
+  spec left = self
   @admit_all_ready()
+  prove every gone, _ in old @places {
+    (gone == activity or left.places.has(gone)) and every ender, _ in left.places {
+      if @was_ended_by(left, gone, ender) {
+        ender != activity and (old @places).has(ender) and @was_ended_by(old self, gone, ender)
+      }
+    }
+  }
 }
 
 fn Roster.state(self, activity: Activity<Kind>) -> State {
@@ -67,14 +96,35 @@ fn Roster.admit_all_ready(edit self) {
   claim identical(@rules, old @rules) and @keeps_places(old self)
   claim every activity, _ in @places { (old @places).has(activity) }
   claim @seats() == @rules.served((old self).seats(), old @last_turn)
+  claim if (old self).is_settled() { identical(self, old self) }
+  claim every gone, _ in old @places {
+    @places.has(gone) or any ender, _ in old @places { @was_ended_by(old self, gone, ender) }
+  }
 
   while @oldest_ready() is some(activity) {
     decreases @places.count((_, place) => place is :queued)
     invariant @is_sound() and identical(@rules, old @rules) and @keeps_places(old self)
     invariant @rules.served(@seats(), @last_turn)
       == @rules.served((old self).seats(), old @last_turn)
+    invariant every gone, _ in old @places {
+      @places.has(gone) or any ender, _ in old @places { @was_ended_by(old self, gone, ender) }
+    }
 
+    invariant every other, _ in @places { (old @places).has(other) }
+    invariant if (old self).is_settled() { identical(self, old self) }
+
+    spec before = self
+    prove (old @places).get(activity) is some(:queued)
     @admit(activity)
+    prove every gone, _ in before.places {
+      @places.has(gone) or @was_ended_by(old self, gone, activity)
+    }
+
+    prove every gone, _ in old @places {
+      every ender, _ in old @places {
+        if before.was_ended_by(old self, gone, ender) { @was_ended_by(old self, gone, ender) }
+      }
+    }
   }
 }
 
@@ -123,7 +173,11 @@ fn Roster.admit(edit self, activity: Activity<Kind>) {
   claim @places.count((_, place) => place is :queued)
     < (old @places).count((_, place) => place is :queued)
   claim every other, place in @places { other == activity or (old @places).get(other) == place }
-  claim @last_turn == old @last_turn + 1
+  claim every other, place in old @places {
+    @places.has(other) == (place is :queued or @rules.effect(activity.kind, other.kind) != :end)
+  }
+
+  claim @last_turn == old @last_turn + 1 and @places.get(activity) == :holding(@last_turn)
   claim @seats() == @rules.admitted((old self).seats(), activity, @last_turn)
 
   @places.retain((other, place) => {

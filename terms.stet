@@ -111,6 +111,19 @@ spec fn Roster.keeps_places(self, before: Roster<Kind>) -> Bool {
   }
 }
 
+// Whether an activity has left the queue since `before`, and its cell is to end this other one.
+spec fn Roster.was_ended_by(
+  self,
+  before: Roster<Kind>,
+  gone: Activity<Kind>,
+  ender: Activity<Kind>,
+) -> Bool {
+  ender != gone
+    and before.places.get(ender) is some(:queued)
+    and @places.get(ender) is not some(:queued)
+    and before.rules.effect(ender.kind, gone.kind) == :end
+}
+
 // Whether a change leaves its activity active, and stronger than it was.
 spec fn is_rise<Kind: Key + Copy + Owned>(change: Change<Kind>) -> Bool {
   is_active(change.to) and change.from is not some(:full)
