@@ -73,6 +73,7 @@ pub fn Arbiter.begin(edit self, kind: Kind) -> Begun<Kind> fails Refused<Kind> {
 
   claim if fails { identical(self, old self) }
   claim identical(@roster.rules, old @roster.rules) and @roster.keeps_restraints(old @roster)
+  claim @roster.keeps_places(old @roster) and @roster.ranks_new_holders_last(old @roster)
   claim if succeeds {
     @roster.seats() == (old @roster).seats_after_begin(result.activity)
   }
@@ -115,6 +116,7 @@ pub fn Arbiter.begin(edit self, kind: Kind) -> Begun<Kind> fails Refused<Kind> {
 pub fn Arbiter.end(edit self, activity: Activity<Kind>) -> List<Change<Kind>> {
   claim @state(activity) == :ended and @last_number == old @last_number
   claim identical(@roster.rules, old @roster.rules) and @roster.keeps_restraints(old @roster)
+  claim @roster.keeps_places(old @roster) and @roster.ranks_new_holders_last(old @roster)
   claim @roster.seats() == (old @roster).seats_after_end(activity)
   claim leads_between(result, (old self).states(), @states())
 
@@ -122,6 +124,19 @@ pub fn Arbiter.end(edit self, activity: Activity<Kind>) -> List<Change<Kind>> {
   claim every gone, _ in old @roster.places {
     gone == activity or @roster.places.has(gone) or any ender, _ in old @roster.places {
       ender != activity and @roster.was_ended_by(old @roster, gone, ender)
+    }
+  }
+
+  // A holder that no waiting activity threatens stays, and gains no restraint.
+  claim every holder, place in old @roster.places {
+    if holder != activity and place is :holding(_) and not (old self).is_threatened(holder) {
+      @roster.places.get(holder) == place
+        and not @is_threatened(holder)
+        and every other, _ in @roster.places {
+          every how: How {
+            if @roster.restrains(other, holder, how) { (old @roster).restrains(other, holder, how) }
+          }
+        }
     }
   }
 

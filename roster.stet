@@ -14,7 +14,9 @@ type Roster<Kind: Key + Copy + Owned> {
 fn Roster.add(edit self, activity: Activity<Kind>) {
   proved require @is_sound() and every other, _ in @places { other.number < activity.number }
   claim @is_sound() and @is_settled()
-  claim identical(@rules, old @rules) and @keeps_places(old self)
+  claim identical(@rules, old @rules)
+    and @keeps_places(old self)
+    and @ranks_new_holders_last(old self)
   claim every other, _ in @places { other == activity or (old @places).has(other) }
   claim @seats() == (old self).seats_after_begin(activity)
   claim every gone, _ in old @places {
@@ -38,7 +40,9 @@ fn Roster.add(edit self, activity: Activity<Kind>) {
 fn Roster.remove(edit self, activity: Activity<Kind>) {
   proved require @is_sound()
   claim @is_sound() and @is_settled()
-  claim identical(@rules, old @rules) and @keeps_places(old self)
+  claim identical(@rules, old @rules)
+    and @keeps_places(old self)
+    and @ranks_new_holders_last(old self)
   claim every other, _ in @places { other != activity and (old @places).has(other) }
   claim @seats() == (old self).seats_after_end(activity)
   claim every gone, _ in old @places {
@@ -93,7 +97,9 @@ fn Roster.is_restrained(self, activity: Activity<Kind>, place: Place, how: How) 
 fn Roster.admit_all_ready(edit self) {
   proved require @is_sound()
   claim @is_sound() and @is_settled()
-  claim identical(@rules, old @rules) and @keeps_places(old self)
+  claim identical(@rules, old @rules)
+    and @keeps_places(old self)
+    and @ranks_new_holders_last(old self)
   claim every activity, _ in @places { (old @places).has(activity) }
   claim @seats() == @rules.served((old self).seats(), old @last_turn)
   claim if (old self).is_settled() { identical(self, old self) }
@@ -104,6 +110,7 @@ fn Roster.admit_all_ready(edit self) {
   while @oldest_ready() is some(activity) {
     decreases @places.count((_, place) => place is :queued)
     invariant @is_sound() and identical(@rules, old @rules) and @keeps_places(old self)
+    invariant @ranks_new_holders_last(old self) and @last_turn >= old @last_turn
     invariant @rules.served(@seats(), @last_turn)
       == @rules.served((old self).seats(), old @last_turn)
     invariant every gone, _ in old @places {

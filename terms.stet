@@ -111,6 +111,36 @@ spec fn Roster.keeps_places(self, before: Roster<Kind>) -> Bool {
   }
 }
 
+// Whether each activity that has become a holder since `before` counts as later than all of those
+// that already were. That decides which of a pair's two cells applies.
+spec fn Roster.ranks_new_holders_last(self, before: Roster<Kind>) -> Bool {
+  every activity, place in @places {
+    if place is :holding(turn) and before.places.get(activity) is not some(:holding(_)) {
+      turn > before.last_turn
+    }
+  }
+}
+
+// Whether a waiting activity would dim, suspend or end this one, if its turn came.
+pub spec fn Arbiter.is_threatened(self, activity: Activity<Kind>) -> Bool {
+  any other, place in @roster.places {
+    place is :queued and @roster.rules.effect(other.kind, activity.kind) is :dim | :suspend | :end
+  }
+}
+
+// Whether an activity is a holder, and all that restrains it is among `others`.
+pub spec fn Arbiter.is_held_back_only_by(
+  self,
+  activity: Activity<Kind>,
+  others: [Activity<Kind>],
+) -> Bool {
+  @roster.places.get(activity) is some(:holding(_)) and every other, _ in @roster.places {
+    if @roster.restrains(other, activity, :dims) or @roster.restrains(other, activity, :suspends) {
+      others.has(other)
+    }
+  }
+}
+
 // Whether an activity has left the queue since `before`, and its cell is to end this other one.
 spec fn Roster.was_ended_by(
   self,
