@@ -22,6 +22,7 @@ fn changes_between<Kind: Key + Copy + Owned>(
 ) -> List<Change<Kind>> {
   proved require every _, state in before { state != :ended }
   claim leads_between(result, before, after)
+  claim has_one_each(result)
   claim if identical(before, after) { result.is_empty() }
 
   var making_room = List<Change<Kind>>(), taking_room = List<Change<Kind>>()
@@ -29,6 +30,8 @@ fn changes_between<Kind: Key + Copy + Owned>(
     invariant every other, _ in before {
       _rest.has(other) or after.has(other) or any change in making_room { change.activity == other }
     }
+
+    invariant has_one_each(making_room) and every it in making_room { not _rest.has(it.activity) }
 
     if not after.has(activity) { making_room.push(Change { activity, from, to: :ended }) }
   }
@@ -58,6 +61,9 @@ fn changes_between<Kind: Key + Copy + Owned>(
         or (any it in making_room { it.activity == other })
         or any it in taking_room { it.activity == other }
     }
+
+    invariant has_one_each(making_room) and every it in making_room { not _rest.has(it.activity) }
+    invariant has_one_each(taking_room) and every it in taking_room { not _rest.has(it.activity) }
 
     change = Change { activity, from: before.get(activity), to }
     if change.from == to { continue }

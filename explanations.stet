@@ -19,6 +19,8 @@ pub fn Arbiter.explain(self, activity: Activity<Kind>) -> Explanation<Kind> {
     result.restraints.has(restraint) == @roster.restrains(restraint.by, activity, restraint.how)
   }
 
+  claim is_oldest_first(result.restraints.map(restraint => restraint.by))
+
   Explanation { activity, state: @state(activity), restraints: @roster.restraints_on(activity) }
 }
 
@@ -26,6 +28,8 @@ fn Roster.restraints_on(self, activity: Activity<Kind>) -> List<Restraint<Kind>>
   claim every restraint: Restraint<Kind> {
     result.has(restraint) == @restrains(restraint.by, activity, restraint.how)
   }
+
+  claim if is_oldest_first(@places.keys()) { is_oldest_first(result.map(it => it.by)) }
 
   place = @places.get(activity) else return []
   var restraints = List<Restraint<Kind>>()

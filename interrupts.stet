@@ -59,6 +59,14 @@ pub fn Arbiter.new(
       and result.last_number == 0
   }
 
+  // A conflict quotes a cell that's really at fault.
+  claim if fails conflict {
+    conflict.effect == cell(conflict.newcomer, conflict.holder)
+      and not keeps_apart(conflict.effect)
+      and (exclusive.has((conflict.newcomer, conflict.holder))
+        or exclusive.has((conflict.holder, conflict.newcomer)))
+  }
+
   roster = Roster { rules: Rules.new(effect, exclusive), places: Map(), last_turn: 0 }
   Arbiter { roster, last_number: 0 }
 }
@@ -72,6 +80,12 @@ pub fn Arbiter.begin(edit self, kind: Kind) -> Begun<Kind> fails Refused<Kind> {
   }
 
   claim if fails { identical(self, old self) }
+  claim if fails refused {
+    refused.kind == kind and is_oldest_first(refused.by) and every holder: Activity<Kind> {
+      refused.by.has(holder) == (old @roster).refuses(holder, kind)
+    }
+  }
+
   claim identical(@roster.rules, old @roster.rules) and @roster.keeps_restraints(old @roster)
   claim @roster.keeps_places(old @roster) and @roster.ranks_new_holders_last(old @roster)
   claim if succeeds {
@@ -79,7 +93,7 @@ pub fn Arbiter.begin(edit self, kind: Kind) -> Begun<Kind> fails Refused<Kind> {
   }
 
   claim if succeeds {
-    leads_between(result.changes, (old self).states(), @states())
+    leads_between(result.changes, (old self).states(), @states()) and has_one_each(result.changes)
   }
 
   claim if succeeds {
@@ -118,7 +132,7 @@ pub fn Arbiter.end(edit self, activity: Activity<Kind>) -> List<Change<Kind>> {
   claim identical(@roster.rules, old @roster.rules) and @roster.keeps_restraints(old @roster)
   claim @roster.keeps_places(old @roster) and @roster.ranks_new_holders_last(old @roster)
   claim @roster.seats() == (old @roster).seats_after_end(activity)
-  claim leads_between(result, (old self).states(), @states())
+  claim leads_between(result, (old self).states(), @states()) and has_one_each(result)
 
   // Nothing else is ended unless an activity that this set free has a cell that says so.
   claim every gone, _ in old @roster.places {
@@ -161,6 +175,8 @@ pub fn Arbiter.states(self) -> Map<Activity<Kind>, State> {
   claim every activity: Activity<Kind> {
     result.get(activity) == if @roster.places.has(activity) { some(@state(activity)) } else { none }
   }
+
+  claim is_oldest_first(result.keys())
 
   var states = Map<Activity<Kind>, State>()
   for activity, _ in @roster.places { states[activity] = @state(activity) }

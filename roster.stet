@@ -77,6 +77,9 @@ fn Roster.state(self, activity: Activity<Kind>) -> State {
 }
 
 fn Roster.refusers(self, kind: Kind) -> List<Activity<Kind>> {
+  claim every holder: Activity<Kind> { result.has(holder) == @refuses(holder, kind) }
+  claim if is_oldest_first(@places.keys()) { is_oldest_first(result) }
+
   @places.filter_map((other, place) => {
     if place is :holding(_) and @rules.effect(kind, other.kind) == :refuse { other } else { none }
   })

@@ -28,6 +28,10 @@ spec fn Roster.blocks(self, holder: Activity<Kind>, kind: Kind) -> Bool {
   @places.get(holder) is some(:holding(_)) and @rules.effect(kind, holder.kind) is :wait | :refuse
 }
 
+spec fn Roster.refuses(self, holder: Activity<Kind>, kind: Kind) -> Bool {
+  @places.get(holder) is some(:holding(_)) and @rules.effect(kind, holder.kind) == :refuse
+}
+
 spec fn Roster.is_sound(self) -> Bool { is_oldest_first(@places.keys()) and @has_sound_turns() }
 
 // No two holders have the same turn, and the table let each one join all the earlier ones.
@@ -183,6 +187,13 @@ spec fn leads_between<Kind: Key + Copy + Owned>(
         if is_rise(changes[i]) { is_rise(changes[j]) }
       }
     }
+}
+
+// Whether no activity has two changes, which would have a caller stop the same player twice.
+spec fn has_one_each<Kind: Key + Copy + Owned>(changes: [Change<Kind>]) -> Bool {
+  every j in 0..changes.size {
+    every i in 0..j { changes[i].activity != changes[j].activity }
+  }
 }
 
 // Whether a caller has an activity active once it has carried out just these changes.
