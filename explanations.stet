@@ -48,6 +48,8 @@ fn Roster.restraints_on(self, activity: Activity<Kind>) -> List<Restraint<Kind>>
 
 Explanation<Kind: Shown> is Shown {
   fn text(self) -> Text {
+    claim result == @sentence()
+
     dimmers = @holders_that(:dims)
     match @state {
       :full => "{@activity} is at full strength"
@@ -67,5 +69,7 @@ fn Explanation.holders_that(self, how: How) -> List<Activity<Kind>> {
 }
 
 fn listed<Kind: Key + Copy + Owned + Shown>(activities: [Activity<Kind>]) -> Text {
+  claim result == names_of(activities)
+
   activities.map(activity => "{activity}").join(" and ")
 }

@@ -6,7 +6,7 @@
 
 pub module
 
-part rules, restraints, roster, changes, explanations, terms, outcomes, laws
+part rules, restraints, roster, changes, explanations, terms, outcomes, sentences, laws
 
 // One run of a kind, such as one phone call. An arbiter numbers its activities from 1, and never
 // uses a number twice. Use an activity only with the arbiter that began it.
@@ -15,7 +15,11 @@ pub type Activity<Kind: Key + Copy + Owned> { pub readonly kind: Kind, pub reado
 Activity is Equal
 
 Activity<Kind: Shown> is Shown {
-  fn text(self) -> Text { "{@kind} #{@number}" }
+  fn text(self) -> Text {
+    claim result == name_of(self)
+
+    "{@kind} #{@number}"
+  }
 }
 
 // An activity is active when it's at full strength or dimmed.
@@ -28,7 +32,11 @@ pub data Begun<Kind: Key + Copy + Owned> { activity: Activity<Kind>, changes: Li
 pub data Refused<Kind: Key + Copy + Owned> { kind: Kind, by: List<Activity<Kind>> }
 
 Refused<Kind: Shown> is Shown {
-  fn text(self) -> Text { "{@kind} is refused by {listed(@by)}" }
+  fn text(self) -> Text {
+    claim result == "{@kind} is refused by ".bytes + names_of(@by)
+
+    "{@kind} is refused by {listed(@by)}"
+  }
 }
 
 // Keeps track of the activities that compete for one thing.
