@@ -6,7 +6,16 @@
 
 pub module
 
-part rules, restraints, roster, changes, explanations, terms, outcomes, sentences, laws
+part rules
+part restraints
+part roster
+part changes
+part explanations
+part terms
+part outcomes
+part sentences
+part laws
+part proofs/sentences
 
 // One run of a kind, such as one phone call. An arbiter numbers its activities from 1, and never
 // uses a number twice. Use an activity only with the arbiter that began it.

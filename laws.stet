@@ -62,3 +62,17 @@ pub proof fn whatever_is_held_back_has_a_reason<Kind: Key + Copy + Owned>(
     restraint.by != activity and arbiter.state(restraint.by) is :full | :dimmed | :suspended
   }
 }
+
+// This would still catch a holder that's left out, if the code and sentences.stet were reworded
+// alike.
+pub proof fn the_sentence_names_every_restraint<Kind: Key + Copy + Owned + Shown>(
+  arbiter: Arbiter<Kind>,
+  activity: Activity<Kind>,
+  restraint: Restraint<Kind>,
+) {
+  require arbiter.roster.restrains(restraint.by, activity, restraint.how)
+
+  claim "{arbiter.explain(activity)}".bytes.contains(name_of(restraint.by))
+
+  sentence_names(arbiter.explain(activity), restraint)
+}

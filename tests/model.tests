@@ -4,6 +4,8 @@
 import interrupts { Activity, Arbiter, Change, Effect, How, State }
 import random
 
+const digits = ascii_set("0123456789")
+
 type Kind = Int where 0 <= it <= 3
 type Cells = [[Effect; 4]; 4]
 
@@ -107,6 +109,14 @@ fn carry_out(
   }
 }
 
+// The numbers of the activities that a sentence names after its subject.
+fn holders_named_in(sentence: Str) -> List<Int> {
+  parts = sentence.split('#').list()
+  parts[2..]
+    .map(part => part[..part.skip(0, digits)].to_int() else panic("a # with no number"))
+    .sorted()
+}
+
 fn compare(cells: Cells, steps: [Step]) {
   exclusive = acceptable_pairs(cells)
   var arbiter = Arbiter<Int>.new(look_up(_, _, cells), exclusive), model = Model { cells }
@@ -142,6 +152,7 @@ fn compare(cells: Cells, steps: [Step]) {
       expect (states.get(activity) else :ended) == state
       expect explanation.restraints.map(it => (it.by.number, it.how))
         == model.restraints(activity.number)
+      expect holders_named_in("{explanation}") == model.restraints(activity.number).map(it => it.0)
     }
   }
 }
