@@ -52,6 +52,10 @@ Refused<Kind: Shown> is Shown {
 pub type Arbiter<Kind: Key + Copy + Owned> { roster: Roster<Kind>, last_number: Int }
   claim @roster.rules.is_consistent() and @roster.is_sound() and @roster.is_settled()
   claim every activity, _ in @roster.places { activity.number <= @last_number }
+  // No call changes the table or the exclusive pairs, or lifts a restraint early.
+  claim every method {
+    identical(@roster.rules, old @roster.rules) and @roster.keeps_restraints(old @roster)
+  }
   // No call frees a number to be used again, or brings back an activity that has ended.
   claim every method {
     @last_number >= old @last_number and every activity, _ in @roster.places {

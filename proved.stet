@@ -1,7 +1,7 @@
 // Laws about several calls, each as a function that makes them. This file is only here for its
 // proofs, and the package's users can't import it.
 
-import ./interrupts { Activity, Arbiter }
+import ./interrupts { Activity, Arbiter, Change, State }
 
 pub type Call = begin(Int) | end(Activity<Int>)
 
@@ -39,7 +39,7 @@ pub fn numbers_are_never_reused(
   for call in calls {
     invariant arbiter.has_issued(first)
 
-    make(edit arbiter, call)
+    _ = make(edit arbiter, call)
   }
 
   arbiter.begin(last_kind).activity.number > first.number
@@ -56,15 +56,51 @@ pub fn what_has_ended_stays_ended(
   for call in calls {
     invariant arbiter.has_issued(activity) and arbiter.state(activity) == :ended
 
-    make(edit arbiter, call)
+    _ = make(edit arbiter, call)
   }
 
   arbiter.state(activity) == :ended and arbiter.explain(activity).restraints.is_empty()
 }
 
-fn make(edit arbiter: Arbiter<Int>, call: Call) {
+// A caller that carries out each change that it's given has every activity in the state that the
+// arbiter reports. `players` is what the caller has, and one that it hasn't heard of is ended.
+pub fn carrying_out_the_changes_keeps_up(
+  edit arbiter: Arbiter<Int>,
+  edit players: Map<Activity<Int>, State>,
+  calls: [Call],
+) {
+  proved require agree(arbiter, players)
+  claim agree(arbiter, players)
+
+  for call in calls {
+    invariant agree(arbiter, players)
+
+    carry_out(edit players, make(edit arbiter, call))
+  }
+}
+
+spec fn agree(arbiter: Arbiter<Int>, players: Map<Activity<Int>, State>) -> Bool {
+  every activity: Activity<Int> {
+    (players.get(activity) else :ended) == arbiter.state(activity)
+  }
+}
+
+fn carry_out(edit players: Map<Activity<Int>, State>, changes: [Change<Int>]) {
+  claim every activity: Activity<Int> {
+    if changes.last_where(it => it.activity == activity) is some(change) {
+      players.get(activity) == change.to
+    } else {
+      players.get(activity) == (old players).get(activity)
+    }
+  }
+
+  for change in changes { players[change.activity] = change.to }
+}
+
+// A refusal gives the caller nothing to carry out.
+fn make(edit arbiter: Arbiter<Int>, call: Call) -> List<Change<Int>> {
   match call {
-    :begin(kind) => _ = arbiter.begin(kind) catch _ {}
-    :end(activity) => _ = arbiter.end(activity)
+    :begin(kind) => arbiter.begin(kind).changes catch _ { [] }
+    :end(activity) => arbiter.end(activity)
   }
 }
