@@ -27,10 +27,6 @@ fn changes_between<Kind: Key + Copy + Owned>(
 
   var making_room = List<Change<Kind>>(), taking_room = List<Change<Kind>>()
   for activity, from in before {
-    invariant every other, _ in before {
-      _rest.has(other) or after.has(other) or any change in making_room { change.activity == other }
-    }
-
     invariant has_one_each(making_room) and every it in making_room { not _rest.has(it.activity) }
 
     if not after.has(activity) { making_room.push(Change { activity, from, to: :ended }) }

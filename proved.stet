@@ -36,11 +36,7 @@ pub fn numbers_are_never_reused(
   claim if succeeds { result }
 
   first = arbiter.begin(first_kind).activity
-  for call in calls {
-    invariant arbiter.has_issued(first)
-
-    _ = make(edit arbiter, call)
-  }
+  for call in calls { _ = make(edit arbiter, call) }
 
   arbiter.begin(last_kind).activity.number > first.number
 }

@@ -15,12 +15,7 @@ spec fn Explanation.names<Kind: Key + Copy + Owned + Shown>(self, how: How) -> [
 }
 
 spec fn Explanation.sentence<Kind: Key + Copy + Owned + Shown>(self) -> [u8] {
-  name_of(@activity) + @predicate()
-}
-
-// The part of the sentence that follows the activity's name.
-spec fn Explanation.predicate<Kind: Key + Copy + Owned + Shown>(self) -> [u8] {
-  match @state {
+  name_of(@activity) + match @state {
     :full => " is at full strength".bytes
     :dimmed => " is dimmed by ".bytes + @names(:dims)
     :suspended if @restraints.any(it => it.how == :dims) =>
