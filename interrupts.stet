@@ -15,6 +15,7 @@ part terms
 part outcomes
 part sentences
 part laws
+part proofs/roster
 part proofs/sentences
 
 // One run of a kind, such as one phone call. An arbiter numbers its activities from 1, and never

@@ -28,13 +28,7 @@ fn Roster.add(edit self, activity: Activity<Kind>) {
   @places[activity] = :queued
   spec joined = self
   @admit_all_ready()
-  prove every gone, _ in old @places {
-    joined.places.has(gone) and every ender, _ in joined.places {
-      if ender != activity and @was_ended_by(joined, gone, ender) {
-        (old @places).has(ender) and @was_ended_by(old self, gone, ender)
-      }
-    }
-  }
+  proof an_ender_was_queued_all_along(old self, joined, self, activity)
 }
 
 fn Roster.remove(edit self, activity: Activity<Kind>) {
@@ -58,13 +52,7 @@ fn Roster.remove(edit self, activity: Activity<Kind>) {
   prove if not (old @places).has(activity) { identical(self, old self) }
   spec left = self
   @admit_all_ready()
-  prove every gone, _ in old @places {
-    (gone == activity or left.places.has(gone)) and every ender, _ in left.places {
-      if @was_ended_by(left, gone, ender) {
-        ender != activity and (old @places).has(ender) and @was_ended_by(old self, gone, ender)
-      }
-    }
-  }
+  proof an_ender_was_queued_all_along(old self, left, self, activity)
 }
 
 fn Roster.state(self, activity: Activity<Kind>) -> State {
@@ -106,9 +94,7 @@ fn Roster.admit_all_ready(edit self) {
   claim every activity, _ in @places { (old @places).has(activity) }
   claim @seats() == @rules.served((old self).seats(), old @last_turn)
   claim if (old self).is_settled() { identical(self, old self) }
-  claim every gone, _ in old @places {
-    @places.has(gone) or any ender, _ in old @places { @was_ended_by(old self, gone, ender) }
-  }
+  claim @ends_only_with_cause(old self)
 
   while @oldest_ready() is some(activity) {
     decreases @places.count((_, place) => place is :queued)
@@ -116,25 +102,13 @@ fn Roster.admit_all_ready(edit self) {
     invariant @ranks_new_holders_last(old self) and @last_turn >= old @last_turn
     invariant @rules.served(@seats(), @last_turn)
       == @rules.served((old self).seats(), old @last_turn)
-    invariant every gone, _ in old @places {
-      @places.has(gone) or any ender, _ in old @places { @was_ended_by(old self, gone, ender) }
-    }
-
+    invariant @ends_only_with_cause(old self)
     invariant every other, _ in @places { (old @places).has(other) }
     invariant if (old self).is_settled() { identical(self, old self) }
 
     spec before = self
-    prove (old @places).get(activity) is some(:queued)
     @admit(activity)
-    prove every gone, _ in before.places {
-      @places.has(gone) or @was_ended_by(old self, gone, activity)
-    }
-
-    prove every gone, _ in old @places {
-      every ender, _ in old @places {
-        if before.was_ended_by(old self, gone, ender) { @was_ended_by(old self, gone, ender) }
-      }
-    }
+    proof an_admission_accounts_for_what_it_ends(old self, before, self, activity)
   }
 }
 
@@ -148,14 +122,8 @@ fn Roster.oldest_ready(self) -> Activity<Kind>? {
     @is_settled()
   }
 
+  proof ready_means_unblocked(self)
   spec seats = @seats()
-  prove every at, entry in @places.entry_list() {
-    seats[at].activity == entry.key
-      and @rules.is_ready(seats, seats[at])
-        == (entry.value is :queued
-          and every holder, _ in @places { not @blocks(holder, entry.key.kind) })
-  }
-
   spec var passed = 0
   var blocked = Set<Kind>()
   for activity, place in @places {

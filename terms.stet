@@ -158,6 +158,12 @@ spec fn Roster.was_ended_by(
     and before.rules.effect(ender.kind, gone.kind) == :end
 }
 
+spec fn Roster.ends_only_with_cause(self, before: Roster<Kind>) -> Bool {
+  every gone, _ in before.places {
+    @places.has(gone) or any ender, _ in before.places { @was_ended_by(before, gone, ender) }
+  }
+}
+
 // Whether a change leaves its activity active, and stronger than it was.
 spec fn is_rise<Kind: Key + Copy + Owned>(change: Change<Kind>) -> Bool {
   is_active(change.to) and change.from is not some(:full)
