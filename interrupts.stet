@@ -6,6 +6,9 @@
 
 pub module
 
+// The claims are only about calls that return, so each guard but the two counters has to be proved.
+must only panic explicitly
+
 part rules
 part restraints
 part roster
