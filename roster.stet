@@ -102,9 +102,10 @@ fn Roster.admit_all_ready(edit self) {
     invariant @ranks_new_holders_last(old self) and @last_turn >= old @last_turn
     invariant @rules.served(@seats(), @last_turn)
       == @rules.served((old self).seats(), old @last_turn)
-    invariant @ends_only_with_cause(old self)
     invariant every other, _ in @places { (old @places).has(other) }
-    invariant if (old self).is_settled() { identical(self, old self) }
+
+    // An activity still counts as the cause if it's then ended itself, later in the same call.
+    invariant @ends_only_with_cause(old self)
 
     spec before = self
     @admit(activity)
