@@ -15,7 +15,9 @@ SPEC.md doesn't settle these. Each has the answer that the package gives today.
 3. Two kinds declared exclusive are never active together, not even partway through carrying out the changes.
 4. Nothing waits once all that it was waiting for has gone.
 5. If I carry out the changes that I'm given, every activity is in the state that the package says it's in.
-6. An explanation names everything that's restraining an activity, and nothing else.
+6. An explanation names everything that's restraining an activity, and nothing else. So does the sentence that it prints as.
+7. An activity only ends if I end it, or if one that takes its turn has an `end` cell for it.
+8. No number is used twice, and what has ended stays ended. So a late `end` does nothing.
 
 ## Other rules
 - An activity that began as a waiting one does what the table says to the holders that are there when its turn comes, even to those that began after it.

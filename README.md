@@ -72,16 +72,28 @@ The changes include the activity's own. Each activity has at most one, and those
 The time for a `begin` or an `end` grows with the square of the number of current activities. In bench/main.stet it's about 10 µs with 100 at once, under 1 ms with 1,000, and 5 ms with 3,000.
 
 ## What's proved
-These hold for every table whose function doesn't panic or loop, and after any sequence of calls. The proofs are checked with Int as the type of kinds, and with the demo's and the benchmark's types.
+These hold for every table whose function doesn't panic or loop, and after any sequence of calls. `stet prove --list-claims` prints the claims themselves.
 
-- A newcomer is refused exactly when some holder's cell says so, and then nothing changes.
-- A restraint lasts until one of its two activities has gone. An activity that hasn't ended is at full strength exactly when nothing restrains it.
-- Two activities of exclusive kinds are never active (at full strength or dimmed) together, even partway through carrying out the changes in order. A table is rejected exactly when it would let such a pair share or dim.
-- An activity only waits while some holder's cell says to wait or refuse.
-- The changes name just the activities whose state changed, with the right states before and after.
-- An explanation's `restraints` has every holder that's restraining the activity and no others, and it's empty only at full strength or after the end.
+- **Refusal.** A newcomer is refused exactly when some holder's cell says so, and then nothing changes. The refusal names just those holders, each once, oldest first.
+- **Who is left.** `begin` puts the newcomer at the back of the queue, and `end` removes just the activity that it's given. Then the oldest activity that has nothing to wait for takes its turn, until there's none. Each one ends just the holders for which its cell is `:end`, and is the newcomer to all the rest. Nothing else is ever ended.
+- **Waiting.** An activity only waits while some holder's cell says to wait or refuse.
+- **Coming back.** A restraint lasts until one of its two activities has gone. An activity that hasn't ended is at full strength exactly when nothing restrains it. If you end all that dim or suspend a holder, in any order, it's still there and at full strength, provided that no waiting activity has a cell that would dim, suspend or end it.
+- **Exclusive kinds.** Two activities of exclusive kinds are never active (at full strength or dimmed) together, even partway through carrying out the changes in order. A table is rejected exactly when it would let such a pair share or dim, and the `Conflict` holds a cell that does.
+- **Numbers.** An arbiter never gives two activities the same number. One that has ended stays ended, and ending it again changes nothing.
+- **Changes.** They name just the activities whose state changed, each once, with the right states before and after. A caller that carries them all out has every activity in the state that the arbiter reports.
+- **Explanations.** `restraints` has just the holders that are restraining the activity, each once, oldest first. It's empty only at full strength or after the end.
+- **Sentences.** An explanation or a refusal prints the name of each holder that it has, and no other holder's.
+
+### Where the proofs stop
+- They're checked with Int as the type of kinds, and those on the calls are also checked with the demo's and the benchmark's types. The laws about several calls (proved.stet) are only for Int.
+- They're about calls that return, and take it that your table and your kind's own `text` do.
+- They're about one arbiter. A copy of it goes on to use the same numbers as the original.
+- Nothing says that a waiting activity ever gets its turn, and overlapping holders can keep it waiting for ever.
 
 ## What's only tested
-Which activities a call ends, that a newcomer counts as later than every current holder, the order in which waiting activities take their turns, who's named in a refusal, and that no change or restraint is listed twice. These are compared with a plain model under generated tables (tests/model.tests). The printed sentences are tested by examples.
+How a `Change` and a `Conflict` print, and kinds that are text or carry a value, are tested by examples. The times above are only measured.
 
-Overflow of the two counters, which takes 2^63 activities, is checked at run time.
+The package is also compared with a plain model under generated tables (tests/model.tests), which shares nothing with the claims, in case one of those misstates a rule.
+
+## What's checked at run time
+Overflow of the two counters, which takes 2^63 activities. Every other guard is proved.
