@@ -2,6 +2,7 @@
 // passes of loops, so it's the same on any machine.
 
 import interrupts { Activity, Arbiter, Effect }
+import random
 import tasks
 
 // Returns how many changes an `end` makes. The limit is about three times what the slowest needs.
@@ -32,4 +33,29 @@ test "many banners are released quickly, past as many dialogs that go on waiting
   for id in 0..300 { _ = screen.begin(:banner(id)) }
   _ = screen.begin(:modal)
   expect end_in_square_time(screen, lock) == 301
+}
+
+// No two activities have the same kind, and their group picks their cells.
+type Member = gate | queued(Int, Int) | late(Int, Int)
+type Cells = [[Effect; 3]; 3]
+
+fn in_crowd(newcomer: Member, holder: Member, cells: Cells) -> Effect {
+  match (newcomer, holder) {
+    (:queued(_, _), :gate) => :wait
+    (:queued(mine, _), :queued(theirs, _) | :late(theirs, _)) => cells[mine][theirs]
+    else => :share
+  }
+}
+
+test "a long queue is released quickly under any table" (seed: u64) {
+  var rng = random.new(seed), cells: Cells = [[:share; 3]; 3]
+  for edit row in cells {
+    for edit cell in row { cell = Effect.all[rng.below(Effect.all.size)] }
+  }
+
+  var arbiter = Arbiter<Member>.new(in_crowd(_, _, cells))
+  gate = arbiter.begin(:gate).activity
+  for id in 0..600 { _ = arbiter.begin(:queued(id / 200, id)) }
+  for id in 0..rng.below(3) { _ = arbiter.begin(:late(rng.below(3), id)) }
+  expect end_in_square_time(arbiter, gate) succeeds
 }
