@@ -69,7 +69,7 @@ A kind can be of any type that can be a Map's key, such as Text or `dialog(prior
 
 The changes include the activity's own. Each activity has at most one, and those that make room come first. Use an activity only with the arbiter that began it, since another can't tell it from one of its own.
 
-The time for a `begin` or an `end` grows with the square of the number of current activities. In bench/main.stet it's about 10 µs with 100 at once, under 1 ms with 1,000, and 5 ms with 3,000.
+The time for a `begin` or an `end` grows with the square of the number of current activities. In bench/main.stet the average is about 10 µs with up to 100 at once, under 1 ms with 1,000, and 5 ms with 3,000. One call that releases half of a queue takes about 4 ms with 1,000, and 30 ms with 3,000.
 
 ## What's proved
 These hold for every table whose function doesn't panic or loop, and after any sequence of calls. `stet prove --list-claims` prints the claims themselves.
@@ -91,7 +91,7 @@ These hold for every table whose function doesn't panic or loop, and after any s
 - Nothing says that a waiting activity ever gets its turn, and overlapping holders can keep it waiting for ever.
 
 ## What's only tested
-How a `Change` and a `Conflict` print, and kinds that are text or carry a value, are tested by examples. The times above are only measured.
+How a `Change` and a `Conflict` print, and kinds that are text or carry a value, are tested by examples. The work of releasing a long queue is tested against a limit, under generated tables (tests/crowds.tests). The times above are only measured.
 
 The package is also compared with a plain model under generated tables (tests/model.tests), which shares nothing with the claims, in case one of those misstates a rule.
 

@@ -96,13 +96,17 @@ fn Roster.admit_all_ready(edit self) {
   claim if (old self).is_settled() { identical(self, old self) }
   claim @ends_only_with_cause(old self)
 
-  while @oldest_ready() is some(activity) {
+  var holders = @places.filter((_, place) => place is :holding(_)).keys()
+  var cleared = Map<Kind, Size>()
+  while @oldest_ready(holders, edit cleared) is some(activity) {
     decreases @places.count((_, place) => place is :queued)
     invariant @is_sound() and identical(@rules, old @rules) and @keeps_places(old self)
     invariant @ranks_new_holders_last(old self) and @last_turn >= old @last_turn
     invariant @rules.served(@seats(), @last_turn)
       == @rules.served((old self).seats(), old @last_turn)
     invariant every other, _ in @places { (old @places).has(other) }
+    invariant @has_its_holders_in(holders)
+    invariant every kind, count in cleared { @is_clear_of_first(kind, count, holders) }
 
     // An activity still counts as the cause if it's then ended itself, later in the same call.
     invariant @ends_only_with_cause(old self)
@@ -110,11 +114,21 @@ fn Roster.admit_all_ready(edit self) {
     spec before = self
     @admit(activity)
     proof an_admission_accounts_for_what_it_ends(old self, before, self, activity)
+    holders.push(activity)
   }
 }
 
-// Each kind is asked about only once, or else releasing a long queue would take cubic time.
-fn Roster.oldest_ready(self) -> Activity<Kind>? {
+// `holders` only grows during a call, so it may also have some that have ended. `cleared` says, for
+// each kind, how many at its start are known not to block that kind. Without that, releasing a long
+// queue would take cubic time.
+fn Roster.oldest_ready(
+  self,
+  holders: [Activity<Kind>],
+  edit cleared: Map<Kind, Size>,
+) -> Activity<Kind>? {
+  proved require @has_its_holders_in(holders)
+  proved require every kind, count in cleared { @is_clear_of_first(kind, count, holders) }
+  claim every kind, count in cleared { @is_clear_of_first(kind, count, holders) }
   claim result == @rules.next_up(@seats())
   claim if result is some(ready) {
     @places.get(ready) is some(:queued)
@@ -126,19 +140,29 @@ fn Roster.oldest_ready(self) -> Activity<Kind>? {
   proof ready_means_unblocked(self)
   spec seats = @seats()
   spec var passed = 0
-  var blocked = Set<Kind>()
   for activity, place in @places {
-    invariant every kind in blocked {
-      any holder, _ in @places { @blocks(holder, kind) }
-    }
-
+    invariant every kind, count in cleared { @is_clear_of_first(kind, count, holders) }
     invariant passed + _rest.size() == seats.size and 0 <= passed
     invariant every at in 0..passed { not @rules.is_ready(seats, seats[at]) }
 
     spec passed += 1
-    if place is not :queued or blocked.has(activity.kind) { continue }
-    if not @is_restrained(activity, place, :keeps_waiting) { return activity }
-    blocked.add(activity.kind)
+    if place is not :queued { continue }
+    edit count = cleared.get_or_insert(activity.kind, 0)
+    count = @first_blocker(activity.kind, holders, count) else return activity
+  }
+
+  none
+}
+
+// Returns the position of the first holder that blocks this kind. None before `from` does.
+fn Roster.first_blocker(self, kind: Kind, holders: [Activity<Kind>], from: Size) -> Size? {
+  proved require @has_its_holders_in(holders) and @is_clear_of_first(kind, from, holders)
+  claim (result is none) == every holder, _ in @places { not @blocks(holder, kind) }
+  claim if result is some(at) { @is_clear_of_first(kind, at, holders) }
+
+  for at in from..holders.size {
+    holder = holders[at]
+    if @rules.effect(kind, holder.kind) is :wait | :refuse and @places.has(holder) { return at }
   }
 
   none

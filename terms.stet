@@ -28,6 +28,15 @@ spec fn Roster.blocks(self, holder: Activity<Kind>, kind: Kind) -> Bool {
   @places.get(holder) is some(:holding(_)) and @rules.effect(kind, holder.kind) is :wait | :refuse
 }
 
+// Whether a list has every holder, and nothing that's queued. It may have some that have ended.
+spec fn Roster.has_its_holders_in(self, holders: [Activity<Kind>]) -> Bool {
+  every activity, place in @places { holders.has(activity) == (place is :holding(_)) }
+}
+
+spec fn Roster.is_clear_of_first(self, kind: Kind, count: Int, holders: [Activity<Kind>]) -> Bool {
+  count <= holders.size and every at in 0..count { not @blocks(holders[at], kind) }
+}
+
 spec fn Roster.refuses(self, holder: Activity<Kind>, kind: Kind) -> Bool {
   @places.get(holder) is some(:holding(_)) and @rules.effect(kind, holder.kind) == :refuse
 }

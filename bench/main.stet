@@ -2,14 +2,14 @@
 
 import interrupts { Arbiter, Effect }
 
-type Kind = shares | stacks | queues | follows | blocks | lingers
+type Kind = shares | stacks | queues | follows | blocks | lingers(Int)
 
 table effect(newcomer: Kind, holder: Kind) -> Effect {
-  :stacks  | :stacks            => :suspend
-  :queues  | :queues            => :wait
-  :follows | :blocks            => :wait
-  :lingers | :blocks or :stacks => :wait
-  _        | _                  => :share
+  :stacks     | :stacks            => :suspend
+  :queues     | :queues            => :wait
+  :follows    | :blocks            => :wait
+  :lingers(_) | :blocks or :stacks => :wait
+  _           | _                  => :share
 }
 
 // Begins `count` activities of one kind behind a `blocks`, and then ends them all, oldest first.
@@ -23,11 +23,12 @@ fn crowd(kind: Kind, count: Size) {
 }
 
 // Times the one call that releases half of a queue, past an older half that has to go on waiting.
+// Each of the older half is of a different kind, which is the slower case.
 fn release(count: Size) {
   var arbiter = Arbiter<Kind>.new(effect)
   blocker = arbiter.begin(:blocks).activity
   for at in 0..count {
-    _ = arbiter.begin(if at < count / 2 { :lingers } else { :follows })
+    _ = arbiter.begin(if at < count / 2 { :lingers(at) } else { :follows })
   }
 
   _ = arbiter.begin(:stacks)
