@@ -1,6 +1,7 @@
 #!/bin/sh
 # A program that relies on one of the package's claims has to prove it again, for its own kinds and
-# without proofs/found. This proves such a program. It runs in the package's folder.
+# without proofs/found. This proves a program that relies on each call, for each sort of kind that
+# README.md mentions. It runs in the package's folder.
 set -eu
 
 package=$PWD
@@ -13,7 +14,7 @@ stet add "$package" local/interrupts
 # Takes a type of kinds, and one of its values.
 prove_with() {
   cat > src/main.stet <<END
-import local/interrupts { Activity, Arbiter, Effect }
+import local/interrupts { Activity, Arbiter, Change, Effect }
 
 type Kind = $1
 
@@ -21,19 +22,42 @@ fn effect(newcomer: Kind, holder: Kind) -> Effect {
   if newcomer == holder { :refuse } else { :dim }
 }
 
-fn stop(edit arbiter: Arbiter<Kind>, activity: Activity<Kind>) {
-  claim arbiter.state(activity) == :ended
+fn start(edit arbiter: Arbiter<Kind>, kind: Kind) -> Activity<Kind> {
+  claim if fails { identical(arbiter, old arbiter) } else { result.kind == kind }
 
-  _ = arbiter.end(activity)
+  arbiter.begin(kind).activity
+}
+
+fn stop(edit arbiter: Arbiter<Kind>, activity: Activity<Kind>) -> List<Change<Kind>> {
+  claim arbiter.state(activity) == :ended
+  claim if (old arbiter).state(activity) == :ended { result.is_empty() }
+  claim every change in result { change.to == arbiter.state(change.activity) }
+
+  arbiter.end(activity)
+}
+
+fn is_listed(arbiter: Arbiter<Kind>, activity: Activity<Kind>) -> Bool {
+  claim result == (arbiter.state(activity) != :ended)
+
+  arbiter.states().has(activity)
+}
+
+fn is_free(arbiter: Arbiter<Kind>, activity: Activity<Kind>) -> Bool {
+  claim result == (arbiter.state(activity) is :full | :ended)
+
+  arbiter.explain(activity).restraints.is_empty()
 }
 
 fn main() {
   var arbiter = Arbiter<Kind>.new(effect)
-  activity = arbiter.begin($2).activity
-  stop(edit arbiter, activity)
+  activity = start(edit arbiter, $2)
+  Console.print("{is_listed(arbiter, activity)} {is_free(arbiter, activity)}")
+  Console.print("{stop(edit arbiter, activity)}")
 }
 END
   stet prove --thorough
 }
 
 prove_with 'music | call' ':music'
+prove_with 'banner | dialog(Int)' ':dialog(1)'
+prove_with 'Text' '"music"'
