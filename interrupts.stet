@@ -203,7 +203,6 @@ pub fn Arbiter.states(self) -> Map<Activity<Kind>, State> {
 
   claim is_oldest_first(result.keys())
 
-  var states = Map<Activity<Kind>, State>()
-  for activity, _ in @roster.places { states[activity] = @state(activity) }
-  states
+  // An importer's proofs don't get past a `for` loop here (test/importer.sh).
+  Map.of(@roster.places.keys(), activity => (activity, @state(activity)))
 }

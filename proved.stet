@@ -95,6 +95,12 @@ fn carry_out(edit players: Map<Activity<Int>, State>, changes: [Change<Int>]) {
 
 // A refusal gives the caller nothing to carry out.
 fn make(edit arbiter: Arbiter<Int>, call: Call) -> List<Change<Int>> {
+  claim every change in result { change.to == arbiter.state(change.activity) }
+  claim every activity: Activity<Int> {
+    arbiter.state(activity) == (old arbiter).state(activity)
+      or any change in result { change.activity == activity }
+  }
+
   match call {
     :begin(kind) => arbiter.begin(kind).changes catch _ { [] }
     :end(activity) => arbiter.end(activity)

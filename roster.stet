@@ -32,7 +32,7 @@ fn Roster.add(edit self, activity: Activity<Kind>) {
 }
 
 fn Roster.remove(edit self, activity: Activity<Kind>) {
-  proved require @is_sound()
+  proved require @is_sound() and @is_settled()
   claim @is_sound() and @is_settled()
   claim identical(@rules, old @rules)
     and @keeps_places(old self)
@@ -45,11 +45,15 @@ fn Roster.remove(edit self, activity: Activity<Kind>) {
       or any ender, _ in old @places { ender != activity and @was_ended_by(old self, gone, ender) }
   }
 
-  claim if (old self).is_settled() and not (old @places).has(activity) { identical(self, old self) }
+  claim if not (old @places).has(activity) { identical(self, old self) }
+
+  if not @places.has(activity) {
+    proof a_late_end_moves_nobody(self, activity)
+    return
+  }
 
   @places.retain((other, _) => other != activity)
   prove @seats() == (old self).seats().filter(seat => seat.activity != activity)
-  prove if not (old @places).has(activity) { identical(self, old self) }
   spec left = self
   @admit_all_ready()
   proof an_ender_was_queued_all_along(old self, left, self, activity)
@@ -93,7 +97,6 @@ fn Roster.admit_all_ready(edit self) {
     and @ranks_new_holders_last(old self)
   claim every activity, _ in @places { (old @places).has(activity) }
   claim @seats() == @rules.served((old self).seats(), old @last_turn)
-  claim if (old self).is_settled() { identical(self, old self) }
   claim @ends_only_with_cause(old self)
 
   var holders = @places.filter((_, place) => place is :holding(_)).keys()

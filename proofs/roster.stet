@@ -50,3 +50,15 @@ proof fn ready_means_unblocked<Kind: Key + Copy + Owned>(roster: Roster<Kind>) {
           and every holder, _ in roster.places { not roster.blocks(holder, entry.key.kind) })
   }
 }
+
+proof fn a_late_end_moves_nobody<Kind: Key + Copy + Owned>(
+  roster: Roster<Kind>,
+  activity: Activity<Kind>,
+) {
+  require roster.is_settled() and not roster.places.has(activity)
+  claim roster.seats_after_end(activity) == roster.seats()
+
+  ready_means_unblocked(roster)
+  prove roster.seats().filter(seat => seat.activity != activity) == roster.seats()
+  prove roster.rules.next_up(roster.seats()) is none
+}
