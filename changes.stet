@@ -23,6 +23,7 @@ fn changes_between<Kind: Key + Copy + Owned>(
   proved require every _, state in before { state != :ended }
   claim leads_between(result, before, after)
   claim has_one_each(result)
+  claim every change in result { change.from is not none or after.has(change.activity) }
   claim if identical(before, after) { result.is_empty() }
 
   var making_room = List<Change<Kind>>(), taking_room = List<Change<Kind>>()

@@ -121,6 +121,13 @@ pub fn Arbiter.begin(edit self, kind: Kind) -> Begun<Kind> fails Refused<Kind> {
     leads_between(result.changes, (old self).states(), @states()) and has_one_each(result.changes)
   }
 
+  // No other activity is announced as new, as one that ended long ago could be.
+  claim if succeeds {
+    every change in result.changes {
+      (change.from is none) == (change.activity == result.activity)
+    }
+  }
+
   claim if succeeds {
     result.activity.kind == kind
       and result.activity.number == @last_number
@@ -158,6 +165,7 @@ pub fn Arbiter.end(edit self, activity: Activity<Kind>) -> List<Change<Kind>> {
   claim @roster.keeps_places(old @roster) and @roster.ranks_new_holders_last(old @roster)
   claim @roster.seats() == (old @roster).seats_after_end(activity)
   claim leads_between(result, (old self).states(), @states()) and has_one_each(result)
+  claim every change in result { change.from is not none }
 
   // Nothing else is ended unless an activity that this set free has a cell that says so.
   claim every gone, _ in old @roster.places {

@@ -179,7 +179,8 @@ spec fn is_rise<Kind: Key + Copy + Owned>(change: Change<Kind>) -> Bool {
 }
 
 // Whether these changes lead from one set of states to another. Each activity whose state differs
-// has a change that says so, there are no others, and the rises come last.
+// has a change that says so, and the rises come last. The only other change that this allows is
+// from new to ended, for an activity that's in neither set, so `begin` and `end` say which is new.
 spec fn leads_between<Kind: Key + Copy + Owned>(
   changes: [Change<Kind>],
   before: Map<Activity<Kind>, State>,
