@@ -83,6 +83,7 @@ These hold for every table whose function doesn't panic or loop, and after any s
 - **Changes.** They name just the activities whose state changed, each once, with the right states before and after. A caller that carries them all out has every activity in the state that the arbiter reports.
 - **Explanations.** `restraints` has just the holders that are restraining the activity, each once, oldest first. It's empty only at full strength or after the end.
 - **Sentences.** An explanation or a refusal prints the name of each holder that it has, and no other holder's.
+- **No hang.** Every `begin` and `end` finishes.
 
 ### Where the proofs stop
 - They're checked with Int as the type of kinds, and those on the calls are also checked with the demo's and the benchmark's types. The laws about several calls (proved.stet) are only for Int.

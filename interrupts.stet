@@ -99,6 +99,8 @@ pub fn Arbiter.new(
 // Begins an activity, which may have to wait. If a holder refuses it, this fails and nothing
 // changes.
 pub fn Arbiter.begin(edit self, kind: Kind) -> Begun<Kind> fails Refused<Kind> {
+  claim terminates
+
   // It's refused exactly when the table says so, and then nothing changes.
   claim fails == any holder, place in old @roster.places {
     place is :holding(_) and (old self).roster.rules.effect(kind, holder.kind) == :refuse
@@ -160,6 +162,7 @@ pub fn Arbiter.begin(edit self, kind: Kind) -> Begun<Kind> fails Refused<Kind> {
 // include its own. It may have ended already, as when a sound finishes just as a newcomer ends it,
 // and then there are none.
 pub fn Arbiter.end(edit self, activity: Activity<Kind>) -> List<Change<Kind>> {
+  claim terminates
   claim @state(activity) == :ended and @last_number == old @last_number
   claim identical(@roster.rules, old @roster.rules) and @roster.keeps_restraints(old @roster)
   claim @roster.keeps_places(old @roster) and @roster.ranks_new_holders_last(old @roster)
