@@ -29,3 +29,9 @@ test "a kind can be exclusive with itself" {
 
 expect "{Conflict { newcomer: Sound.call, holder: Sound.music, effect: :dim }}"
   == "call and music are exclusive, but the table says dim when call begins during music"
+
+test "a conflict prints the cell that's at fault" {
+  (effect, word) = each((Effect.share, "share"), (Effect.start_dimmed, "start_dimmed"))
+  expect "{Conflict { newcomer: Sound.music, holder: Sound.call, effect }}"
+    == "music and call are exclusive, but the table says {word} when music begins during call"
+}

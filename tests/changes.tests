@@ -1,4 +1,4 @@
-import interrupts { Arbiter, Change, Effect }
+import interrupts { Arbiter, Change, Effect, State }
 import ./speaker { Sound, speaker }
 
 fn shown(changes: [Change<Sound>]) -> List<Text> { changes.map(change => "{change}") }
@@ -48,4 +48,13 @@ test "a newcomer is told if it's ended by the activity that it set free" {
   _ = arbiter.begin(:call)
   expect shown(arbiter.begin(:chime).changes)
     == ["alarm #1: full -> ended", "chime #3: new -> ended", "call #2: waiting -> full"]
+}
+
+test "a change prints both of its states, whichever they are" {
+  var arbiter = speaker()
+  activity = arbiter.begin(:music).activity
+  from = each(State.all)
+  to = each(State.all)
+  expect "{Change { activity, from, to }}" == "music #1: {from} -> {to}"
+  expect "{Change { activity, from: none, to }}" == "music #1: new -> {to}"
 }
