@@ -14,7 +14,7 @@ stet add "$package" local/interrupts
 # Takes a type of kinds, and one of its values.
 prove_with() {
   cat > src/main.stet <<END
-import local/interrupts { Activity, Arbiter, Change, Effect }
+import local/interrupts { Activity, Arbiter, Begun, Change, Effect }
 
 type Kind = $1
 
@@ -22,10 +22,17 @@ fn effect(newcomer: Kind, holder: Kind) -> Effect {
   if newcomer == holder { :refuse } else { :dim }
 }
 
-fn start(edit arbiter: Arbiter<Kind>, kind: Kind) -> Activity<Kind> {
-  claim if fails { identical(arbiter, old arbiter) } else { result.kind == kind }
+fn start(edit arbiter: Arbiter<Kind>, kind: Kind) -> Begun<Kind> {
+  claim terminates
+  claim if fails { identical(arbiter, old arbiter) } else { result.activity.kind == kind }
+  claim if succeeds {
+    every change in result.changes {
+      change.to == arbiter.state(change.activity)
+        and (change.from is none) == (change.activity == result.activity)
+    }
+  }
 
-  arbiter.begin(kind).activity
+  arbiter.begin(kind)
 }
 
 fn stop(edit arbiter: Arbiter<Kind>, activity: Activity<Kind>) -> List<Change<Kind>> {
@@ -50,7 +57,7 @@ fn is_free(arbiter: Arbiter<Kind>, activity: Activity<Kind>) -> Bool {
 
 fn main() {
   var arbiter = Arbiter<Kind>.new(effect)
-  activity = start(edit arbiter, $2)
+  activity = start(edit arbiter, $2).activity
   Console.print("{is_listed(arbiter, activity)} {is_free(arbiter, activity)}")
   Console.print("{stop(edit arbiter, activity)}")
 }
