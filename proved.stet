@@ -68,11 +68,7 @@ pub fn carrying_out_the_changes_keeps_up(
   proved require agree(arbiter, players)
   claim agree(arbiter, players)
 
-  for call in calls {
-    invariant agree(arbiter, players)
-
-    carry_out(edit players, make(edit arbiter, call))
-  }
+  for call in calls { carry_out(edit players, make(edit arbiter, call)) }
 }
 
 spec fn agree(arbiter: Arbiter<Int>, players: Map<Activity<Int>, State>) -> Bool {

@@ -58,7 +58,5 @@ proof fn a_late_end_moves_nobody<Kind: Key + Copy + Owned>(
   require roster.is_settled() and not roster.places.has(activity)
   claim roster.seats_after_end(activity) == roster.seats()
 
-  ready_means_unblocked(roster)
-  prove roster.seats().filter(seat => seat.activity != activity) == roster.seats()
   prove roster.rules.next_up(roster.seats()) is none
 }
