@@ -86,15 +86,16 @@ These hold for every table whose function doesn't panic or loop, and after any s
 - **No hang.** Every `begin` and `end` finishes.
 
 ### Where the proofs stop
-- They're checked with Int as the type of kinds, and those on the calls are also checked with the demo's and the benchmark's types. The laws about several calls (proved.stet) are only for Int.
+- They're checked with Int as the type of kinds, and those on the calls are also checked with the demo's and the benchmark's types. The laws in laws.stet and proved.stet, which include those on exclusive kinds, are only for Int.
+- If a claim of yours relies on one of them, Stet proves it again for your kinds and your table. test/importer.sh tries that on some of each call's claims, with kinds that are plain, are text or carry a value.
 - They're about calls that return, and take it that your table and your kind's own `text` do.
 - They're about one arbiter. A copy of it goes on to use the same numbers as the original.
 - Nothing says that a waiting activity ever gets its turn, and overlapping holders can keep it waiting for ever.
 
 ## What's only tested
-How a `Change` and a `Conflict` print, and kinds that are text or carry a value, are tested by examples. The work of releasing a long queue is tested against a limit, under generated tables (tests/crowds.tests). The times above are only measured.
+How a `Change` and a `Conflict` print, and the other rules for kinds that are text, are tested by examples. The work of releasing a long queue is tested against a limit, under generated tables (tests/crowds.tests). The times above are only measured.
 
 The package is also compared with a plain model under generated tables (tests/model.tests), which shares nothing with the claims, in case one of those misstates a rule.
 
 ## What's checked at run time
-Overflow of the two counters, which takes 2^63 activities. Every other guard is proved.
+Overflow of the two counters, which takes 2^63 activities. Every other guard is proved. So your program can say `must only panic explicitly`, but not `must not panic`.
