@@ -1,28 +1,47 @@
 # Notes
 
 ## Open questions about the spec
-SPEC.md doesn't settle these. Each has the answer that the package gives today.
-
-- **What if the table lets two exclusive kinds be active together?** The table is rejected when the arbiter is made. Overriding the cell would mean guessing who gives way.
-- **Is a dimmed activity "active"?** Yes, since it can still be heard or seen. So exclusive kinds may not dim each other.
-- **Is a suspended activity still a "current holder"?** Yes. Newcomers dim, suspend, end, wait for and are refused by it, and it goes on restraining others until it has gone. A waiting activity isn't a holder.
-- **What if a waiting activity meets a holder that would refuse it?** It goes on waiting until that holder has gone too. Only a newcomer is ever refused.
-- **What happens to music that begins during spoken directions?** None of the spec's five effects dims the newcomer itself, so the table has another, `start_dimmed`. It also has `refuse`, which the spec implies and doesn't list.
-- **May an activity wait for ever?** Yes. Nothing waits for a waiting activity, so a newcomer that no holder stops goes ahead of the queue, and overlapping chimes can keep a call waiting. The alternative is to queue a newcomer that would prolong an older wait, though its own cells say to share.
-- **May an old request end a newer one?** Yes. A waiting activity does what the table says to the holders that are there when its turn comes, even to those that began after it. The alternative is for a newcomer's `end` cell to end waiting activities too, which it doesn't today.
-- **Should an arbiter recognize another's activities?** It can't. Two speakers' `music #1` are equal, so giving one to the wrong `end` stops the other's music. The alternative is for the caller to name each arbiter, and for each activity to carry that name.
-- **May an arbiter be copied?** Yes, so a call can be tried without making it. But the copy goes on to use the same numbers, so after going back to one, a late `end` can stop a new activity. The alternative is a `unique type`, which forbids both.
+None.
 
 ## Rules that must always hold
 1. A refused newcomer changes nothing for anyone else.
-2. An activity returns to full strength only when every activity restraining it has gone, in whatever order they end. Then it does return.
+2. An activity returns to full strength only when every activity restraining it has gone, in whatever order they end. Then it does return. One that it's only behind stops restraining it on becoming a holder, and then the table decides.
 3. Two kinds declared exclusive are never active together, not even partway through carrying out the changes.
-4. Nothing waits once all that it was waiting for has gone.
+4. Nothing waits once all that it was waiting for has gone, and all that it was behind has stopped waiting.
 5. If I carry out the changes that I'm given, every activity is in the state that the package says it's in.
-6. An explanation names everything that's restraining an activity, and nothing else. So does the sentence that it prints as.
-7. An activity only ends if I end it, or if one that takes its turn has an `end` cell for it.
+6. An explanation names everything that's restraining an activity, including those that it's behind, and nothing else. So does the sentence that it prints as.
+7. An activity only ends if I end it, if one that takes its turn has an `end` cell for it, or if it has to wait and its deadline has come.
 8. An arbiter uses no number twice, and what has ended stays ended. So a late `end` does nothing.
+9. Nothing is suspended or ended by a less urgent activity.
+10. While an activity waits, nothing less urgent that its cell would wait for or be refused by gets a turn.
+11. A waiting activity never starts, or goes on waiting, once its deadline has come.
+12. Waiting activities never block each other in a circle: when there are no holders, nothing waits.
+13. A call's time grows at most with the square of the number of current activities, even if all their kinds and urgencies differ.
 
 ## Other rules
+### The table
+- A table that lets two exclusive kinds be active together is rejected when the arbiter is made.
+- A dimmed activity is active, so exclusive kinds may not dim each other.
+- A suspended activity is still a holder. Newcomers dim, suspend, end, wait for and are refused by it, and it goes on restraining others until it has gone. A waiting activity isn't a holder.
+- Besides the spec's five effects, a cell can say `refuse`, or `start_dimmed`, which dims the newcomer itself.
+- Only a newcomer is refused, and only by holders. A waiting activity that meets a holder that would refuse it goes on waiting until that holder has gone too.
+
+### Waiting and urgency
+- An urgency is any whole number, and 0 if it's not given. Higher is more urgent.
+- Waiting activities take their turns most urgent first, then oldest first, passing over any that still has to wait.
+- An activity whose cell would suspend or end a more urgent holder waits for that holder instead. Urgency never gets anything past a wait or a refusal.
+- An activity, new or waiting, waits behind each more urgent waiting activity whose cell for it says wait or refuse, for as long as that one waits. Equal urgency puts nothing behind.
+- An activity may wait for ever, unless urgency or a deadline prevents it. A newcomer that no holder stops, and that's behind nothing, goes ahead of the queue.
+- An old request may end a newer one, unless urgency or a deadline prevents it. A waiting activity does what the table says to the holders that are there when its turn comes, and a newcomer's `end` cell doesn't reach waiting activities.
+
+### Deadlines
+- The time is a whole number in the caller's unit, and starts at 0. Telling an earlier time changes nothing.
+- A deadline has come once the time is at or past it. Telling the time ends all waiting activities whose deadlines have come, together, and only then do any that this sets free take their turns.
+- A deadline never ends a holder, even a suspended one, and the next deadline is the earliest among waiting activities alone.
+- A newcomer whose deadline has already come starts if it needn't wait. Otherwise it gets a number, goes from new to ended, and affects nobody. A refusal comes before either.
+
+### Numbers and changes
 - A refused newcomer doesn't use up a number.
 - A call reports only where each activity ends up. So a waiting activity can go straight to suspended or ended, and so can a newcomer, if it sets free a waiting activity that then suspends or ends it.
+- An arbiter needn't recognize another's activities. Two speakers' `music #1` can be equal, and then giving one to the wrong `end` stops the other's music.
+- An arbiter may be copied. The copy goes on to use the same numbers, so after going back to one, a late `end` can stop a new activity.
