@@ -39,7 +39,7 @@ fn Roster.restraints_on(self, activity: Activity<Kind>) -> List<Restraint<Kind>>
     }
 
     :holding(turn) = its_place else continue
-    how = @rules.restraint(by.kind, turn, activity.kind, place) else continue
+    how = @rules.restraint(by, turn, activity, place) else continue
     restraints.push(Restraint { by, how })
   }
 

@@ -23,7 +23,11 @@ part proofs/sentences
 
 // One run of a kind, such as one phone call. An arbiter numbers its activities from 1, and never
 // uses a number twice. Use an activity only with the arbiter that began it.
-pub type Activity<Kind: Key + Copy + Owned> { pub readonly kind: Kind, pub readonly number: Int }
+pub type Activity<Kind: Key + Copy + Owned> {
+  pub readonly kind: Kind,
+  pub readonly number: Int,
+  pub readonly urgency: Int,  // Higher is more urgent.
+}
 
 Activity is Equal
 
@@ -98,7 +102,7 @@ pub fn Arbiter.new(
 
 // Begins an activity, which may have to wait. If a holder refuses it, this fails and nothing
 // changes.
-pub fn Arbiter.begin(edit self, kind: Kind) -> Begun<Kind> fails Refused<Kind> {
+pub fn Arbiter.begin(edit self, kind: Kind, urgency: Int = 0) -> Begun<Kind> fails Refused<Kind> {
   claim terminates
 
   // It's refused exactly when the table says so, and then nothing changes.
@@ -132,6 +136,7 @@ pub fn Arbiter.begin(edit self, kind: Kind) -> Begun<Kind> fails Refused<Kind> {
 
   claim if succeeds {
     result.activity.kind == kind
+      and result.activity.urgency == urgency
       and result.activity.number == @last_number
       and @last_number == old @last_number + 1
       and any change in result.changes { change.activity == result.activity }
@@ -149,7 +154,7 @@ pub fn Arbiter.begin(edit self, kind: Kind) -> Begun<Kind> fails Refused<Kind> {
 
   before = @states()
   @last_number += 1
-  activity = Activity { kind, number: @last_number }
+  activity = Activity { kind, number: @last_number, urgency }
   @roster.add(activity)
 
   // It may already have been ended by a waiting activity that it set free.

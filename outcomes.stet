@@ -22,7 +22,7 @@ spec fn Roster.seats_after_end(self, ended: Activity<Kind>) -> [Seat<Kind>] {
   @rules.served(@seats().filter(seat => seat.activity != ended), @last_turn)
 }
 
-// The oldest activity that's ready takes the next turn, until none is ready.
+// The activity that's next up takes the next turn, until none is ready.
 spec fn Rules.served(self, seats: [Seat<Kind>], last_turn: Int) -> [Seat<Kind>] {
   decreases seats.count(seat => seat.turn is none)
 
@@ -30,14 +30,20 @@ spec fn Rules.served(self, seats: [Seat<Kind>], last_turn: Int) -> [Seat<Kind>] 
   @served(@admitted(seats, next, last_turn + 1), last_turn + 1)
 }
 
-// The first in the queue that no holder would refuse or keep waiting.
+// Of those that are ready, the first than which none is more urgent.
 spec fn Rules.next_up(self, seats: [Seat<Kind>]) -> Activity<Kind>? {
-  seats.first_where(seat => @is_ready(seats, seat))?.activity
+  seats.first_where(seat => @leads(seats, seat))?.activity
+}
+
+spec fn Rules.leads(self, seats: [Seat<Kind>], seat: Seat<Kind>) -> Bool {
+  @is_ready(seats, seat) and every other in seats {
+    other.activity.urgency <= seat.activity.urgency or not @is_ready(seats, other)
+  }
 }
 
 spec fn Rules.is_ready(self, seats: [Seat<Kind>], seat: Seat<Kind>) -> Bool {
   seat.turn is none and every other in seats {
-    other.turn is none or @effect(seat.activity.kind, other.activity.kind) is not :wait | :refuse
+    other.turn is none or not @yields_to(seat.activity, other.activity)
   }
 }
 

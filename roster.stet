@@ -82,12 +82,11 @@ fn Roster.is_restrained(self, activity: Activity<Kind>, place: Place, how: How) 
   claim result == @has_restraint(activity, how)
 
   @places.any((other, other_place) => {
-    other_place is :holding(turn)
-      and @rules.restraint(other.kind, turn, activity.kind, place) == how
+    other_place is :holding(turn) and @rules.restraint(other, turn, activity, place) == how
   })
 }
 
-// The search starts again after each admission, since that may end a holder that an older activity
+// The search starts again after each admission, since that may end a holder that another activity
 // was waiting for.
 fn Roster.admit_all_ready(edit self) {
   proved require @is_sound()
@@ -100,8 +99,8 @@ fn Roster.admit_all_ready(edit self) {
   claim @ends_only_with_cause(old self)
 
   var holders = @places.filter((_, place) => place is :holding(_)).keys()
-  var cleared = Map<Kind, Size>()
-  while @oldest_ready(holders, edit cleared) is some(activity) {
+  var cleared = Map<Activity<Kind>, Size>()
+  while @next_ready(holders, edit cleared) is some(activity) {
     decreases @places.count((_, place) => place is :queued)
     invariant @is_sound() and identical(@rules, old @rules) and @keeps_places(old self)
     invariant @ranks_new_holders_last(old self) and @last_turn >= old @last_turn
@@ -109,7 +108,7 @@ fn Roster.admit_all_ready(edit self) {
       == @rules.served((old self).seats(), old @last_turn)
     invariant every other, _ in @places { (old @places).has(other) }
     invariant @has_its_holders_in(holders)
-    invariant every kind, count in cleared { @is_clear_of_first(kind, count, holders) }
+    invariant every other, count in cleared { @is_clear_of_first(other, count, holders) }
 
     // An activity still counts as the cause if it's then ended itself, later in the same call.
     invariant @ends_only_with_cause(old self)
@@ -121,60 +120,64 @@ fn Roster.admit_all_ready(edit self) {
   }
 }
 
+// Returns the most urgent activity that needn't wait, and of those the oldest.
+//
 // `holders` only grows during a call, so it may also have some that have ended. `cleared` says, for
-// each kind, how many at its start are known not to block that kind. Without that, releasing a long
-// queue would take cubic time.
-fn Roster.oldest_ready(
+// each queued activity, how many at its start are known not to block it. Without that, releasing a
+// long queue would take cubic time.
+fn Roster.next_ready(
   self,
   holders: [Activity<Kind>],
-  edit cleared: Map<Kind, Size>,
+  edit cleared: Map<Activity<Kind>, Size>,
 ) -> Activity<Kind>? {
   proved require @has_its_holders_in(holders)
-  proved require every kind, count in cleared { @is_clear_of_first(kind, count, holders) }
-  claim every kind, count in cleared { @is_clear_of_first(kind, count, holders) }
+  proved require every other, count in cleared { @is_clear_of_first(other, count, holders) }
+  claim every other, count in cleared { @is_clear_of_first(other, count, holders) }
   claim result == @rules.next_up(@seats())
   claim if result is some(ready) {
     @places.get(ready) is some(:queued)
-      and every holder, _ in @places { not @blocks(holder, ready.kind) }
+      and every holder, _ in @places { not @blocks(holder, ready) }
   } else {
     @is_settled()
   }
 
   proof ready_means_unblocked(self)
-  spec seats = @seats()
-  spec var passed = 0
+  var next: Activity<Kind>? = none
   for activity, place in @places {
-    invariant every kind, count in cleared { @is_clear_of_first(kind, count, holders) }
-    invariant passed + _rest.size() == seats.size and 0 <= passed
-    invariant every at in 0..passed { not @rules.is_ready(seats, seats[at]) }
+    invariant every other, count in cleared { @is_clear_of_first(other, count, holders) }
 
-    spec passed += 1
-    if place is not :queued { continue }
-    edit count = cleared.get_or_insert(activity.kind, 0)
-    count = @first_blocker(activity.kind, holders, count) else return activity
+    if place is not :queued or (next is some(it) and it.urgency >= activity.urgency) { continue }
+    edit count = cleared.get_or_insert(activity, 0)
+    count = @first_blocker(activity, holders, count)
+    if count == holders.size { next = activity }
   }
 
-  none
+  next
 }
 
-// Returns the position of the first holder that blocks this kind. None before `from` does.
-fn Roster.first_blocker(self, kind: Kind, holders: [Activity<Kind>], from: Size) -> Size? {
-  proved require @has_its_holders_in(holders) and @is_clear_of_first(kind, from, holders)
-  claim (result is none) == every holder, _ in @places { not @blocks(holder, kind) }
-  claim if result is some(at) { @is_clear_of_first(kind, at, holders) }
+// Returns the position of the first holder that blocks an activity, or the list's size if none
+// does. None before `from` does.
+fn Roster.first_blocker(
+  self,
+  activity: Activity<Kind>,
+  holders: [Activity<Kind>],
+  from: Size,
+) -> Size {
+  proved require @has_its_holders_in(holders) and @is_clear_of_first(activity, from, holders)
+  claim (result == holders.size) == every holder, _ in @places { not @blocks(holder, activity) }
+  claim @is_clear_of_first(activity, result, holders)
 
   for at in from..holders.size {
-    holder = holders[at]
-    if @rules.effect(kind, holder.kind) is :wait | :refuse and @places.has(holder) { return at }
+    if @rules.waits_for(activity, holders[at]) and @places.has(holders[at]) { return at }
   }
 
-  none
+  holders.size
 }
 
 // Makes a queued activity the newest holder, and removes the holders that it ends.
 fn Roster.admit(edit self, activity: Activity<Kind>) {
   proved require @is_sound() and @places.get(activity) is some(:queued)
-  proved require every holder, _ in @places { not @blocks(holder, activity.kind) }
+  proved require every holder, _ in @places { not @blocks(holder, activity) }
   claim @is_sound() and identical(@rules, old @rules)
   claim @places.count((_, place) => place is :queued)
     < (old @places).count((_, place) => place is :queued)

@@ -23,9 +23,15 @@ spec fn is_oldest_first<Kind: Key + Copy + Owned>(activities: [Activity<Kind>]) 
   }
 }
 
-// Whether a holder would stop an activity of this kind from being admitted.
-spec fn Roster.blocks(self, holder: Activity<Kind>, kind: Kind) -> Bool {
-  @places.get(holder) is some(:holding(_)) and @rules.effect(kind, holder.kind) is :wait | :refuse
+// Whether an activity would have to wait for another, if that one were a holder.
+spec fn Rules.yields_to(self, activity: Activity<Kind>, holder: Activity<Kind>) -> Bool {
+  cell = @effect(activity.kind, holder.kind)
+  cell is :wait | :refuse or (cell is :suspend | :end and activity.urgency < holder.urgency)
+}
+
+// Whether a holder would stop this activity from being admitted.
+spec fn Roster.blocks(self, holder: Activity<Kind>, activity: Activity<Kind>) -> Bool {
+  @places.get(holder) is some(:holding(_)) and @rules.yields_to(activity, holder)
 }
 
 // Whether a list has every holder, and nothing that's queued. It may have some that have ended.
@@ -33,8 +39,13 @@ spec fn Roster.has_its_holders_in(self, holders: [Activity<Kind>]) -> Bool {
   every activity, place in @places { holders.has(activity) == (place is :holding(_)) }
 }
 
-spec fn Roster.is_clear_of_first(self, kind: Kind, count: Int, holders: [Activity<Kind>]) -> Bool {
-  count <= holders.size and every at in 0..count { not @blocks(holders[at], kind) }
+spec fn Roster.is_clear_of_first(
+  self,
+  activity: Activity<Kind>,
+  count: Int,
+  holders: [Activity<Kind>],
+) -> Bool {
+  count <= holders.size and every at in 0..count { not @blocks(holders[at], activity) }
 }
 
 spec fn Roster.refuses(self, holder: Activity<Kind>, kind: Kind) -> Bool {
@@ -61,7 +72,7 @@ spec fn Roster.has_sound_turns(self) -> Bool {
 spec fn Roster.is_settled(self) -> Bool {
   every activity, place in @places {
     if place is :queued {
-      any holder, _ in @places { @blocks(holder, activity.kind) }
+      any holder, _ in @places { @blocks(holder, activity) }
     }
   }
 }
@@ -71,7 +82,7 @@ spec fn Roster.restrains(self, holder: Activity<Kind>, activity: Activity<Kind>,
   match how {
     :dims => @joined_with(holder, activity, :dim) or @joined_with(activity, holder, :start_dimmed)
     :suspends => @joined_with(holder, activity, :suspend)
-    :keeps_waiting => @places.get(activity) is some(:queued) and @blocks(holder, activity.kind)
+    :keeps_waiting => @places.get(activity) is some(:queued) and @blocks(holder, activity)
   }
 }
 
@@ -118,7 +129,7 @@ spec fn Roster.keeps_places(self, before: Roster<Kind>) -> Bool {
     match before.places.get(activity) {
       some(:holding(turn)) => place == :holding(turn)
       some(:queued) => place is :queued
-        or every holder, _ in @places { not before.blocks(holder, activity.kind) }
+        or every holder, _ in @places { not before.blocks(holder, activity) }
       none => true
     }
   }

@@ -47,7 +47,7 @@ proof fn ready_means_unblocked<Kind: Key + Copy + Owned>(roster: Roster<Kind>) {
     seats[at].activity == entry.key
       and roster.rules.is_ready(seats, seats[at])
         == (entry.value is :queued
-          and every holder, _ in roster.places { not roster.blocks(holder, entry.key.kind) })
+          and every holder, _ in roster.places { not roster.blocks(holder, entry.key) })
   }
 }
 

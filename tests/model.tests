@@ -8,13 +8,14 @@ const digits = ascii_set("0123456789")
 
 type Kind = Int where 0 <= it <= 3
 type Cells = [[Effect; 4]; 4]
+type Urgency = Int where -1 <= it <= 2
 
 // The number in `end` picks one of the activities that have begun, even if it has ended.
-type Step = begin(Kind) | end(u8)
+type Step = begin(Kind) | begin_with(Kind, Urgency) | end(u8)
 
 fn look_up(newcomer: Int, holder: Int, cells: Cells) -> Effect { cells[newcomer][holder] }
 
-data Entry { number: Int, kind: Int }
+data Entry { number: Int, kind: Int, urgency: Int = 0 }
 data Hold { by: Int, on: Int, how: How }
 
 type Model {
@@ -24,12 +25,17 @@ type Model {
   holds: List<Hold> = [],
 }
 
-fn Model.holders_meeting(self, kind: Int, effects: [Effect]) -> List<Int> {
-  @holders.filter(holder => effects.has(@cells[kind][holder.kind])).map(it => it.number).sorted()
+fn Model.cell(self, entry: Entry, holder: Entry) -> Effect {
+  cell = @cells[entry.kind][holder.kind]
+  if holder.urgency > entry.urgency and cell is :suspend | :end { :wait } else { cell }
+}
+
+fn Model.holders_meeting(self, entry: Entry, effects: [Effect]) -> List<Int> {
+  @holders.filter(holder => effects.has(@cell(entry, holder))).map(it => it.number).sorted()
 }
 
 fn Model.is_blocked(self, entry: Entry) -> Bool {
-  not @holders_meeting(entry.kind, [:wait, :refuse]).is_empty()
+  not @holders_meeting(entry, [:wait, :refuse]).is_empty()
 }
 
 fn Model.begin(edit self, entry: Entry) {
@@ -39,7 +45,7 @@ fn Model.begin(edit self, entry: Entry) {
 
 fn Model.start(edit self, entry: Entry) {
   for holder in copy @holders {
-    match @cells[entry.kind][holder.kind] {
+    match @cell(entry, holder) {
       :share => {}
       :dim => @holds.push(Hold { by: entry.number, on: holder.number, how: :dims })
       :start_dimmed => @holds.push(Hold { by: holder.number, on: entry.number, how: :dims })
@@ -59,6 +65,7 @@ fn Model.remove(edit self, number: Int) {
 }
 
 fn Model.serve_queue(edit self) {
+  @queue.sort_by(entry => (-entry.urgency, entry.number))
   while @queue.find_where(entry => not @is_blocked(entry)) is some(at) {
     entry = @queue.remove(at)
     @start(entry)
@@ -67,7 +74,7 @@ fn Model.serve_queue(edit self) {
 
 fn Model.restraints(self, number: Int) -> List<(Int, How)> {
   if @queue.first_where(entry => entry.number == number) is some(entry) {
-    return @holders_meeting(entry.kind, [:wait, :refuse]).map(by => (by, How.keeps_waiting))
+    return @holders_meeting(entry, [:wait, :refuse]).map(by => (by, How.keeps_waiting))
   }
 
   holds = @holds.filter(hold => hold.on == number).sorted_by(hold => hold.by)
@@ -123,17 +130,20 @@ fn compare(cells: Cells, steps: [Step]) {
   var seen = Map<Activity<Int>, State>()
   for step in steps {
     match step {
-      :begin(kind) => {
-        refusers = model.holders_meeting(kind, [:refuse])
+      :begin(kind) | :begin_with(kind, _) => {
+        var entry = Entry { number: seen.size + 1, kind }
+        if step is :begin_with(_, urgency) { entry.urgency = urgency }
+
+        refusers = model.holders_meeting(entry, [:refuse])
         before = copy arbiter
-        begun = arbiter.begin(kind) catch refused {
+        begun = arbiter.begin(kind, entry.urgency) catch refused {
           expect not refusers.is_empty() and refused.by.map(by => by.number) == refusers
           expect arbiter.states() == before.states()
           continue
         }
 
         expect refusers.is_empty() and begun.activity.kind == kind
-        model.begin(Entry { number: seen.size + 1, kind })
+        model.begin(entry)
         carry_out(edit seen, begun.changes, exclusive)
         expect seen.has(begun.activity)
       }
@@ -158,20 +168,38 @@ fn compare(cells: Cells, steps: [Step]) {
 }
 
 test "it agrees with the model under any table" (cells: Cells, steps: List<Step>) {
+  set_time_limit(120s)
   compare(cells, steps)
 }
 
-// Generated values lean toward short runs, which seldom build up a queue or a pile of restraints.
-test "it agrees with the model on long runs" (seed: u64) {
-  var rng = random.new(seed), cells: Cells = [[:share; 4]; 4]
+fn draw_cells(edit rng: random.Rng) -> Cells {
+  var cells: Cells = [[:share; 4]; 4]
   for newcomer in 0..4 {
     for holder in 0..4 {
       cells[newcomer][holder] = Effect.all[rng.below(Effect.all.size)]
     }
   }
 
+  cells
+}
+
+// Generated values lean toward short runs, which seldom build up a queue or a pile of restraints.
+test "it agrees with the model on long runs" (seed: u64) {
+  var rng = random.new(seed)
+  cells = draw_cells(edit rng)
   steps = List.filled_by(40, _ => {
     if rng.below(5) < 3 { Step.begin(rng.below(4)) } else { Step.end(u8(rng.below(256))) }
+  })
+
+  compare(cells, steps)
+}
+
+test "it agrees with the model on long runs with urgencies" (seed: u64) {
+  var rng = random.new(seed)
+  cells = draw_cells(edit rng)
+  steps = List.filled_by(40, _ => match rng.below(5) {
+    0..=2 => Step.begin_with(rng.below(4), rng.below(4) - 1)
+    else => Step.end(u8(rng.below(256)))
   })
 
   compare(cells, steps)
