@@ -2,11 +2,11 @@
 
 part of interrupts
 
-// One holder that's restraining an activity.
+// One holder that's restraining an activity, or one waiting activity that it's behind.
 pub data Restraint<Kind: Key + Copy + Owned> { by: Activity<Kind>, how: How }
 
-// `restraints` has every holder that's restraining the activity now, oldest first. So for a
-// suspended activity, it also has those that would leave it dimmed.
+// `restraints` has all that's restraining the activity now, oldest first. So for a suspended
+// activity, it also has those that would leave it dimmed.
 pub data Explanation<Kind: Key + Copy + Owned> {
   activity: Activity<Kind>,
   state: State,
@@ -38,8 +38,7 @@ fn Roster.restraints_on(self, activity: Activity<Kind>) -> List<Restraint<Kind>>
       restraints.has(it) == (not _rest.has(it.by) and @restrains(it.by, activity, it.how))
     }
 
-    :holding(turn) = its_place else continue
-    how = @rules.restraint(by, turn, activity, place) else continue
+    how = @rules.restraint(by, its_place, activity, place) else continue
     restraints.push(Restraint { by, how })
   }
 
@@ -50,21 +49,27 @@ Explanation<Kind: Shown> is Shown {
   fn text(self) -> Text {
     claim result == @sentence()
 
-    dimmers = @holders_that(:dims)
+    dimmers = @those_that(:dims)
     match @state {
       :full => "{@activity} is at full strength"
       :dimmed => "{@activity} is dimmed by {listed(dimmers)}"
       :suspended => {
         also = if dimmers.is_empty() { "" } else { ", and dimmed by {listed(dimmers)}" }
-        "{@activity} is suspended by {listed(@holders_that(:suspends))}{also}"
+        "{@activity} is suspended by {listed(@those_that(:suspends))}{also}"
       }
-      :waiting => "{@activity} is waiting for {listed(@holders_that(:keeps_waiting))}"
+      :waiting => {
+        holders = @those_that(:keeps_waiting)
+        ahead = @those_that(:keeps_behind)
+        if ahead.is_empty() { return "{@activity} is waiting for {listed(holders)}" }
+        if holders.is_empty() { return "{@activity} is waiting behind {listed(ahead)}" }
+        "{@activity} is waiting for {listed(holders)}, and behind {listed(ahead)}"
+      }
       :ended => "{@activity} has ended"
     }
   }
 }
 
-fn Explanation.holders_that(self, how: How) -> List<Activity<Kind>> {
+fn Explanation.those_that(self, how: How) -> List<Activity<Kind>> {
   @restraints.filter(restraint => restraint.how == how).map(restraint => restraint.by)
 }
 

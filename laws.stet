@@ -48,7 +48,8 @@ pub proof fn full_strength_means_unrestrained<Kind: Key + Copy + Owned>(
     == (roster.places.has(activity)
       and not roster.has_restraint(activity, :dims)
       and not roster.has_restraint(activity, :suspends)
-      and not roster.has_restraint(activity, :keeps_waiting))
+      and not roster.has_restraint(activity, :keeps_waiting)
+      and not roster.has_restraint(activity, :keeps_behind))
 }
 
 pub proof fn whatever_is_held_back_has_a_reason<Kind: Key + Copy + Owned>(
@@ -59,7 +60,12 @@ pub proof fn whatever_is_held_back_has_a_reason<Kind: Key + Copy + Owned>(
 
   claim explanation.restraints.is_empty() == (explanation.state is :full | :ended)
   claim every restraint in explanation.restraints {
-    restraint.by != activity and arbiter.state(restraint.by) is :full | :dimmed | :suspended
+    restraint.by != activity
+      and if restraint.how == :keeps_behind {
+        arbiter.state(restraint.by) == :waiting and restraint.by.urgency > activity.urgency
+      } else {
+        arbiter.state(restraint.by) is :full | :dimmed | :suspended
+      }
   }
 }
 

@@ -43,7 +43,11 @@ spec fn Rules.leads(self, seats: [Seat<Kind>], seat: Seat<Kind>) -> Bool {
 
 spec fn Rules.is_ready(self, seats: [Seat<Kind>], seat: Seat<Kind>) -> Bool {
   seat.turn is none and every other in seats {
-    other.turn is none or not @yields_to(seat.activity, other.activity)
+    if other.turn is none {
+      not @goes_before(other.activity, seat.activity)
+    } else {
+      not @yields_to(seat.activity, other.activity)
+    }
   }
 }
 

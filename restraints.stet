@@ -6,8 +6,12 @@ part of interrupts
 // suspended. A holder that was admitted later has a higher turn.
 type Place = queued | holding(Int)
 
-// The ways in which a holder can restrain another activity.
-pub type How = dims | suspends | keeps_waiting
+// The ways in which one activity can restrain another. The first three are a holder's.
+pub type How =
+  | dims
+  | suspends
+  | keeps_waiting
+  | keeps_behind  // It's waiting too, and is more urgent.
 
 // Whether an activity can't take its turn while this holder is there.
 fn Rules.waits_for(self, activity: Activity<Kind>, holder: Activity<Kind>) -> Bool {
@@ -18,24 +22,37 @@ fn Rules.waits_for(self, activity: Activity<Kind>, holder: Activity<Kind>) -> Bo
   }
 }
 
-// Says what a holder is doing to an activity. Between two holders, the cell that counts is the one
+// Whether an activity can't take its turn while this other one is queued.
+fn Rules.waits_behind(self, activity: Activity<Kind>, other: Activity<Kind>) -> Bool {
+  other.urgency > activity.urgency and @effect(other.kind, activity.kind) is :wait | :refuse
+}
+
+// Says what `other` is doing to an activity. Between two holders, the cell that counts is the one
 // in which the later is the newcomer.
 fn Rules.restraint(
   self,
-  holder: Activity<Kind>,
-  holder_turn: Int,
+  other: Activity<Kind>,
+  other_place: Place,
   activity: Activity<Kind>,
   place: Place,
 ) -> How? {
-  match place {
-    :queued => if @waits_for(activity, holder) { :keeps_waiting } else { none }
-    :holding(turn) if turn < holder_turn => match @effect(holder.kind, activity.kind) {
+  match (other_place, place) {
+    (:holding(_), :queued) => if @waits_for(activity, other) { :keeps_waiting } else { none }
+    (:queued, :queued) => if @waits_behind(activity, other) { :keeps_behind } else { none }
+    (:holding(other_turn), :holding(turn)) if turn < other_turn => match @effect(
+      other.kind, activity.kind,
+    ) {
       :dim => :dims
       :suspend => :suspends
       :share | :start_dimmed | :end | :wait | :refuse => none
     }
-    :holding(turn) if turn > holder_turn and @effect(activity.kind, holder.kind) == :start_dimmed =>
+    (:holding(other_turn), :holding(turn)) if turn > other_turn => if @effect(
+      activity.kind, other.kind,
+    ) == :start_dimmed {
       :dims
-    :holding(_) => none
+    } else {
+      none
+    }
+    (_, :holding(_)) => none
   }
 }

@@ -60,10 +60,11 @@ fn Roster.remove(edit self, activity: Activity<Kind>) {
 }
 
 fn Roster.state(self, activity: Activity<Kind>) -> State {
+  proved require @is_settled()
   claim result == @due_state(activity)
 
   place = @places.get(activity) else return :ended
-  if @is_restrained(activity, place, :keeps_waiting) { return :waiting }
+  if place is :queued { return :waiting }
   if @is_restrained(activity, place, :suspends) { return :suspended }
   if @is_restrained(activity, place, :dims) { :dimmed } else { :full }
 }
@@ -81,13 +82,15 @@ fn Roster.is_restrained(self, activity: Activity<Kind>, place: Place, how: How) 
   proved require @places.get(activity) == place
   claim result == @has_restraint(activity, how)
 
-  @places.any((other, other_place) => {
-    other_place is :holding(turn) and @rules.restraint(other, turn, activity, place) == how
-  })
+  @places.any((other, other_place) => @rules.restraint(other, other_place, activity, place) == how)
 }
 
-// The search starts again after each admission, since that may end a holder that another activity
-// was waiting for.
+// How many at the start of a call's two lists are known not to hold up one queued activity. Without
+// this, releasing a long queue would take cubic time.
+type Cleared { holders: Size = 0, queue: Size = 0 }
+
+// The search starts again after each admission, since that may set free an activity that was passed
+// over.
 fn Roster.admit_all_ready(edit self) {
   proved require @is_sound()
   claim @is_sound() and @is_settled()
@@ -99,16 +102,17 @@ fn Roster.admit_all_ready(edit self) {
   claim @ends_only_with_cause(old self)
 
   var holders = @places.filter((_, place) => place is :holding(_)).keys()
-  var cleared = Map<Activity<Kind>, Size>()
-  while @next_ready(holders, edit cleared) is some(activity) {
+  queue = @places.filter_map((activity, place) => if place is :queued { activity } else { none })
+  var cleared = Map<Activity<Kind>, Cleared>()
+  while @next_ready(holders, queue, edit cleared) is some(activity) {
     decreases @places.count((_, place) => place is :queued)
     invariant @is_sound() and identical(@rules, old @rules) and @keeps_places(old self)
     invariant @ranks_new_holders_last(old self) and @last_turn >= old @last_turn
     invariant @rules.served(@seats(), @last_turn)
       == @rules.served((old self).seats(), old @last_turn)
     invariant every other, _ in @places { (old @places).has(other) }
-    invariant @has_its_holders_in(holders)
-    invariant every other, count in cleared { @is_clear_of_first(other, count, holders) }
+    invariant @has_its_holders_in(holders) and @has_its_queue_in(queue)
+    invariant @agrees_with(cleared, holders, queue)
 
     // An activity still counts as the cause if it's then ended itself, later in the same call.
     invariant @ends_only_with_cause(old self)
@@ -122,21 +126,20 @@ fn Roster.admit_all_ready(edit self) {
 
 // Returns the most urgent activity that needn't wait, and of those the oldest.
 //
-// `holders` only grows during a call, so it may also have some that have ended. `cleared` says, for
-// each queued activity, how many at its start are known not to block it. Without that, releasing a
-// long queue would take cubic time.
+// Nothing is removed from `holders` or `queue` during a call, so they may also have some that have
+// since ended or left the queue.
 fn Roster.next_ready(
   self,
   holders: [Activity<Kind>],
-  edit cleared: Map<Activity<Kind>, Size>,
+  queue: [Activity<Kind>],
+  edit cleared: Map<Activity<Kind>, Cleared>,
 ) -> Activity<Kind>? {
-  proved require @has_its_holders_in(holders)
-  proved require every other, count in cleared { @is_clear_of_first(other, count, holders) }
-  claim every other, count in cleared { @is_clear_of_first(other, count, holders) }
+  proved require @has_its_holders_in(holders) and @has_its_queue_in(queue)
+  proved require @agrees_with(cleared, holders, queue)
+  claim @agrees_with(cleared, holders, queue)
   claim result == @rules.next_up(@seats())
   claim if result is some(ready) {
-    @places.get(ready) is some(:queued)
-      and every holder, _ in @places { not @blocks(holder, ready) }
+    @places.get(ready) is some(:queued) and not @is_held_up(ready)
   } else {
     @is_settled()
   }
@@ -144,12 +147,14 @@ fn Roster.next_ready(
   proof ready_means_unblocked(self)
   var next: Activity<Kind>? = none
   for activity, place in @places {
-    invariant every other, count in cleared { @is_clear_of_first(other, count, holders) }
+    invariant @agrees_with(cleared, holders, queue)
 
     if place is not :queued or (next is some(it) and it.urgency >= activity.urgency) { continue }
-    edit count = cleared.get_or_insert(activity, 0)
-    count = @first_blocker(activity, holders, count)
-    if count == holders.size { next = activity }
+    edit clear = cleared.get_or_insert(activity, Cleared {})
+    clear.holders = @first_blocker(activity, holders, clear.holders)
+    if clear.holders < holders.size { continue }
+    clear.queue = @first_ahead(activity, queue, clear.queue)
+    if clear.queue == queue.size { next = activity }
   }
 
   next
@@ -174,10 +179,25 @@ fn Roster.first_blocker(
   holders.size
 }
 
+// The same, for the first queued activity that it's behind.
+fn Roster.first_ahead(self, activity: Activity<Kind>, queue: [Activity<Kind>], from: Size) -> Size {
+  proved require @has_its_queue_in(queue) and @is_level_with_first(activity, from, queue)
+  claim (result == queue.size) == every other, _ in @places { not @is_ahead_of(other, activity) }
+  claim @is_level_with_first(activity, result, queue)
+
+  for at in from..queue.size {
+    if @rules.waits_behind(activity, queue[at]) and @places.get(queue[at]) is some(:queued) {
+      return at
+    }
+  }
+
+  queue.size
+}
+
 // Makes a queued activity the newest holder, and removes the holders that it ends.
 fn Roster.admit(edit self, activity: Activity<Kind>) {
   proved require @is_sound() and @places.get(activity) is some(:queued)
-  proved require every holder, _ in @places { not @blocks(holder, activity) }
+  proved require not @is_held_up(activity)
   claim @is_sound() and identical(@rules, old @rules)
   claim @places.count((_, place) => place is :queued)
     < (old @places).count((_, place) => place is :queued)

@@ -21,7 +21,13 @@ spec fn Explanation.sentence<Kind: Key + Copy + Owned + Shown>(self) -> [u8] {
     :suspended if @restraints.any(it => it.how == :dims) =>
       " is suspended by ".bytes + @names(:suspends) + ", and dimmed by ".bytes + @names(:dims)
     :suspended => " is suspended by ".bytes + @names(:suspends)
-    :waiting => " is waiting for ".bytes + @names(:keeps_waiting)
+    :waiting if not @restraints.any(it => it.how == :keeps_behind) =>
+      " is waiting for ".bytes + @names(:keeps_waiting)
+    :waiting if @restraints.any(it => it.how == :keeps_waiting) => " is waiting for ".bytes
+      + @names(:keeps_waiting)
+      + ", and behind ".bytes
+      + @names(:keeps_behind)
+    :waiting => " is waiting behind ".bytes + @names(:keeps_behind)
     :ended => " has ended".bytes
   }
 }

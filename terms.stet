@@ -34,9 +34,29 @@ spec fn Roster.blocks(self, holder: Activity<Kind>, activity: Activity<Kind>) ->
   @places.get(holder) is some(:holding(_)) and @rules.yields_to(activity, holder)
 }
 
+// Whether an activity, for as long as it waits, would keep this other one behind it.
+spec fn Rules.goes_before(self, activity: Activity<Kind>, other: Activity<Kind>) -> Bool {
+  other.urgency < activity.urgency and @effect(activity.kind, other.kind) is :wait | :refuse
+}
+
+// Whether a queued activity would stop this one from being admitted.
+spec fn Roster.is_ahead_of(self, other: Activity<Kind>, activity: Activity<Kind>) -> Bool {
+  @places.get(other) is some(:queued) and @rules.goes_before(other, activity)
+}
+
+spec fn Roster.is_held_up(self, activity: Activity<Kind>) -> Bool {
+  any other, _ in @places { @blocks(other, activity) or @is_ahead_of(other, activity) }
+}
+
 // Whether a list has every holder, and nothing that's queued. It may have some that have ended.
 spec fn Roster.has_its_holders_in(self, holders: [Activity<Kind>]) -> Bool {
   every activity, place in @places { holders.has(activity) == (place is :holding(_)) }
+}
+
+spec fn Roster.has_its_queue_in(self, queue: [Activity<Kind>]) -> Bool {
+  every activity, place in @places {
+    if place is :queued { queue.has(activity) }
+  }
 }
 
 spec fn Roster.is_clear_of_first(
@@ -46,6 +66,27 @@ spec fn Roster.is_clear_of_first(
   holders: [Activity<Kind>],
 ) -> Bool {
   count <= holders.size and every at in 0..count { not @blocks(holders[at], activity) }
+}
+
+spec fn Roster.is_level_with_first(
+  self,
+  activity: Activity<Kind>,
+  count: Int,
+  queue: [Activity<Kind>],
+) -> Bool {
+  count <= queue.size and every at in 0..count { not @is_ahead_of(queue[at], activity) }
+}
+
+spec fn Roster.agrees_with(
+  self,
+  cleared: Map<Activity<Kind>, Cleared>,
+  holders: [Activity<Kind>],
+  queue: [Activity<Kind>],
+) -> Bool {
+  every activity, clear in cleared {
+    @is_clear_of_first(activity, clear.holders, holders)
+      and @is_level_with_first(activity, clear.queue, queue)
+  }
 }
 
 spec fn Roster.refuses(self, holder: Activity<Kind>, kind: Kind) -> Bool {
@@ -68,21 +109,20 @@ spec fn Roster.has_sound_turns(self) -> Bool {
   }
 }
 
-// Each queued activity has something to wait for.
+// Each queued activity has something to wait for, or behind.
 spec fn Roster.is_settled(self) -> Bool {
   every activity, place in @places {
-    if place is :queued {
-      any holder, _ in @places { @blocks(holder, activity) }
-    }
+    if place is :queued { @is_held_up(activity) }
   }
 }
 
-// Whether a holder is restraining an activity in this way.
-spec fn Roster.restrains(self, holder: Activity<Kind>, activity: Activity<Kind>, how: How) -> Bool {
+// Whether `other` is restraining an activity in this way.
+spec fn Roster.restrains(self, other: Activity<Kind>, activity: Activity<Kind>, how: How) -> Bool {
   match how {
-    :dims => @joined_with(holder, activity, :dim) or @joined_with(activity, holder, :start_dimmed)
-    :suspends => @joined_with(holder, activity, :suspend)
-    :keeps_waiting => @places.get(activity) is some(:queued) and @blocks(holder, activity)
+    :dims => @joined_with(other, activity, :dim) or @joined_with(activity, other, :start_dimmed)
+    :suspends => @joined_with(other, activity, :suspend)
+    :keeps_waiting => @places.get(activity) is some(:queued) and @blocks(other, activity)
+    :keeps_behind => @places.get(activity) is some(:queued) and @is_ahead_of(other, activity)
   }
 }
 
@@ -100,36 +140,45 @@ spec fn Roster.joined_with(
 }
 
 spec fn Roster.has_restraint(self, activity: Activity<Kind>, how: How) -> Bool {
-  any holder, _ in @places { @restrains(holder, activity, how) }
+  any other, _ in @places { @restrains(other, activity, how) }
 }
 
 // The strongest restraint decides.
 spec fn Roster.due_state(self, activity: Activity<Kind>) -> State {
   if not @places.has(activity) { return :ended }
-  if @has_restraint(activity, :keeps_waiting) { return :waiting }
+  if @has_restraint(activity, :keeps_waiting) or @has_restraint(activity, :keeps_behind) {
+    return :waiting
+  }
+
   if @has_restraint(activity, :suspends) { return :suspended }
   if @has_restraint(activity, :dims) { :dimmed } else { :full }
 }
 
-// Whether every restraint from before is still in force, unless one of its two parties has gone.
+// Whether every restraint from before is still in force, unless one of its two parties has gone, or
+// the one that was ahead in the queue has become a holder.
 spec fn Roster.keeps_restraints(self, before: Roster<Kind>) -> Bool {
   every activity, _ in @places {
-    every holder, _ in @places {
+    every other, its_place in @places {
       every how: How {
-        if before.restrains(holder, activity, how) { @restrains(holder, activity, how) }
+        if before.restrains(other, activity, how) {
+          @restrains(other, activity, how) or (how == :keeps_behind and its_place is :holding(_))
+        }
       }
     }
   }
 }
 
 // The same rule in a form that's kept by each admission: a holder keeps its turn, and an activity
-// stays queued for as long as a holder that blocked it is there.
+// stays queued for as long as a holder that blocked it is there, or one that was ahead of it is
+// still queued.
 spec fn Roster.keeps_places(self, before: Roster<Kind>) -> Bool {
   every activity, place in @places {
     match before.places.get(activity) {
       some(:holding(turn)) => place == :holding(turn)
-      some(:queued) => place is :queued
-        or every holder, _ in @places { not before.blocks(holder, activity) }
+      some(:queued) => place is :queued or every other, its_place in @places {
+        not before.blocks(other, activity)
+          and not (its_place is :queued and before.is_ahead_of(other, activity))
+      }
       none => true
     }
   }

@@ -46,8 +46,7 @@ proof fn ready_means_unblocked<Kind: Key + Copy + Owned>(roster: Roster<Kind>) {
   claim every at, entry in roster.places.entry_list() {
     seats[at].activity == entry.key
       and roster.rules.is_ready(seats, seats[at])
-        == (entry.value is :queued
-          and every holder, _ in roster.places { not roster.blocks(holder, entry.key) })
+        == (entry.value is :queued and not roster.is_held_up(entry.key))
   }
 }
 

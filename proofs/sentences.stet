@@ -24,7 +24,7 @@ proof fn sentence_names<Kind: Key + Copy + Owned + Shown>(
   require explanation.restraints.has(restraint)
   require (explanation.state, restraint.how) is (:dimmed, :dims)
     | (:suspended, :dims | :suspends)
-    | (:waiting, :keeps_waiting)
+    | (:waiting, :keeps_waiting | :keeps_behind)
   claim explanation.sentence().contains(name_of(restraint.by))
 
   spec holders = explanation.restraints.filter(it => it.how == restraint.how).map(it => it.by)

@@ -34,8 +34,13 @@ fn Model.holders_meeting(self, entry: Entry, effects: [Effect]) -> List<Int> {
   @holders.filter(holder => effects.has(@cell(entry, holder))).map(it => it.number).sorted()
 }
 
+fn Model.ahead_of(self, entry: Entry) -> List<Int> {
+  more_urgent = @queue.filter(other => other.urgency > entry.urgency)
+  more_urgent.filter(other => @cell(other, entry) is :wait | :refuse).map(it => it.number)
+}
+
 fn Model.is_blocked(self, entry: Entry) -> Bool {
-  not @holders_meeting(entry, [:wait, :refuse]).is_empty()
+  not @holders_meeting(entry, [:wait, :refuse]).is_empty() or not @ahead_of(entry).is_empty()
 }
 
 fn Model.begin(edit self, entry: Entry) {
@@ -74,7 +79,8 @@ fn Model.serve_queue(edit self) {
 
 fn Model.restraints(self, number: Int) -> List<(Int, How)> {
   if @queue.first_where(entry => entry.number == number) is some(entry) {
-    return @holders_meeting(entry, [:wait, :refuse]).map(by => (by, How.keeps_waiting))
+    holders = @holders_meeting(entry, [:wait, :refuse]).map(by => (by, How.keeps_waiting))
+    return (holders + @ahead_of(entry).map(by => (by, How.keeps_behind))).sorted_by(it => it.0)
   }
 
   holds = @holds.filter(hold => hold.on == number).sorted_by(hold => hold.by)

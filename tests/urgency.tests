@@ -1,4 +1,4 @@
-import interrupts { Refused }
+import interrupts { Refused, Restraint }
 import ./dashboard { Output, dashboard, shown }
 
 test "turns go to the most urgent, and then to the oldest" {
@@ -57,4 +57,63 @@ test "urgency gets nothing past a wait or a refusal" {
   call = arbiter.begin(:call).activity
   expect shown(arbiter.begin(:speech, urgency: 9).changes) == ["speech #2: new -> waiting"]
   expect arbiter.begin(:call, urgency: 9) fails Refused { kind: Output.call, by: [call] }
+}
+
+test "a toast waits behind an urgent dialog, but only while that waits" {
+  var arbiter = dashboard()
+  first = arbiter.begin(:toast).activity
+  _ = arbiter.begin(:dialog, urgency: 1)
+  second = arbiter.begin(:toast).activity
+  expect "{arbiter.explain(second)}" == "toast #3 is waiting behind dialog #2"
+  expect shown(arbiter.begin(:music).changes) == ["music #4: new -> full"]
+  expect shown(arbiter.end(first))
+    == ["toast #1: full -> ended", "dialog #2: waiting -> full", "toast #3: waiting -> full"]
+}
+
+test "a waiting activity that gives up sets free those behind it" {
+  var arbiter = dashboard()
+  _ = arbiter.begin(:toast)
+  dialog = arbiter.begin(:dialog, urgency: 1).activity
+  _ = arbiter.begin(:toast)
+  expect shown(arbiter.end(dialog)) == ["dialog #2: waiting -> ended", "toast #3: waiting -> full"]
+}
+
+test "equal urgency puts nothing behind" {
+  var arbiter = dashboard()
+  _ = arbiter.begin(:toast)
+  _ = arbiter.begin(:dialog, urgency: 1)
+  expect shown(arbiter.begin(:toast, urgency: 1).changes) == ["toast #3: new -> full"]
+}
+
+test "a waiting activity refuses nobody, and keeps them behind it instead" {
+  var arbiter = dashboard()
+  _ = arbiter.begin(:music, urgency: 2)
+  _ = arbiter.begin(:call, urgency: 1)
+  second = arbiter.begin(:call).activity
+  expect "{arbiter.explain(second)}" == "call #3 is waiting for music #1, and behind call #2"
+}
+
+test "an explanation names the holders, and then those that are ahead" {
+  var arbiter = dashboard()
+  _ = arbiter.begin(:call)
+  last = arbiter.begin(:speech, urgency: -1).activity
+  _ = arbiter.begin(:speech, urgency: 2)
+  first = arbiter.begin(:speech, urgency: 3).activity
+  expect "{arbiter.explain(last)}"
+    == "speech #2 is waiting for call #1, and behind speech #3 and speech #4"
+  expect "{arbiter.explain(first)}" == "speech #4 is waiting for call #1"
+  expect shown(arbiter.end(first)) == ["speech #4: waiting -> ended"]
+  expect "{arbiter.explain(last)}" == "speech #2 is waiting for call #1, and behind speech #3"
+}
+
+test "an explanation's list is oldest first, whether they hold or wait" {
+  var arbiter = dashboard()
+  before = arbiter.begin(:speech).activity
+  ahead = arbiter.begin(:speech, urgency: 1).activity
+  call = arbiter.begin(:call, urgency: 1).activity
+  speech = arbiter.begin(:speech).activity
+  expect arbiter.state(before) == :ended
+  expect arbiter.explain(speech).restraints
+    == [Restraint { by: ahead, how: :keeps_behind }, Restraint { by: call, how: :keeps_waiting }]
+  expect "{arbiter.explain(speech)}" == "speech #4 is waiting for call #3, and behind speech #2"
 }
