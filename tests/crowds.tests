@@ -5,7 +5,7 @@ import interrupts { Activity, Arbiter, Effect }
 import random
 import tasks
 
-// Returns how many changes an `end` makes. The limit is about three times what the slowest needs.
+// Returns how many changes an `end` makes. The limit is under twice what the slowest needs.
 fn end_in_square_time<Kind: Key + Copy + Owned>(
   arbiter: Arbiter<Kind>,
   activity: Activity<Kind>,
@@ -26,12 +26,26 @@ fn on_screen(newcomer: Window, holder: Window) -> Effect {
   }
 }
 
+fn banners_last(newcomer: Window, holder: Window) -> Effect {
+  if (newcomer, holder) is (:dialog(_), :banner(_)) { :wait } else { on_screen(newcomer, holder) }
+}
+
 test "many banners are released quickly, past as many dialogs that go on waiting" {
   var screen = Arbiter<Window>.new(on_screen)
   lock = screen.begin(:lock).activity
   for id in 0..300 { _ = screen.begin(:dialog(id)) }
   for id in 0..300 { _ = screen.begin(:banner(id)) }
   _ = screen.begin(:modal)
+  expect end_in_square_time(screen, lock) == 301
+}
+
+test "banners are released quickly, past others that are behind the newest dialog" {
+  var screen = Arbiter<Window>.new(banners_last)
+  lock = screen.begin(:lock).activity
+  _ = screen.begin(:modal)
+  for id in 0..300 { _ = screen.begin(:banner(id), urgency: id - 300) }
+  for id in 300..600 { _ = screen.begin(:banner(id), urgency: id) }
+  _ = screen.begin(:dialog(0))
   expect end_in_square_time(screen, lock) == 301
 }
 
@@ -53,9 +67,14 @@ test "a long queue is released quickly under any table" (seed: u64) {
     for edit cell in row { cell = Effect.all[rng.below(Effect.all.size)] }
   }
 
+  // The urgencies are all the same, or else all differ, and fall, rise or are shuffled.
+  slope = rng.below(3) - 1
+  var urgencies = List.filled_by(600, id => slope * id)
+  if rng.below(3) == 0 { rng.shuffle(edit urgencies) }
+
   var arbiter = Arbiter<Member>.new(in_crowd(_, _, cells))
   gate = arbiter.begin(:gate).activity
-  for id in 0..600 { _ = arbiter.begin(:queued(id / 200, id)) }
+  for id, urgency in urgencies { _ = arbiter.begin(:queued(id / 200, id), urgency) }
   for id in 0..rng.below(3) { _ = arbiter.begin(:late(rng.below(3), id)) }
   expect end_in_square_time(arbiter, gate) succeeds
 }
