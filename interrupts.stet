@@ -26,8 +26,11 @@ part proofs/sentences
 pub type Activity<Kind: Key + Copy + Owned> {
   pub readonly kind: Kind,
   pub readonly number: Int,
-  pub readonly urgency: Int,  // Higher is more urgent.
+  pub readonly urgency: Int,    // Higher is more urgent.
+  pub readonly deadline: Int?,  // It only limits waiting, and never ends a holder.
 }
+
+fn Activity.is_stale(self, now: Int) -> Bool { @deadline is some(deadline) and deadline <= now }
 
 Activity is Equal
 
@@ -57,7 +60,7 @@ Refused<Kind: Shown> is Shown {
 }
 
 // Keeps track of the activities that compete for one thing.
-pub type Arbiter<Kind: Key + Copy + Owned> { roster: Roster<Kind>, last_number: Int }
+pub type Arbiter<Kind: Key + Copy + Owned> { roster: Roster<Kind>, last_number: Int, now: Int }
   claim @roster.rules.is_consistent() and @roster.is_sound() and @roster.is_settled()
   claim every activity, _ in @roster.places { activity.number <= @last_number }
   // No call changes the table or the exclusive pairs, or lifts a restraint early.
@@ -86,6 +89,7 @@ pub fn Arbiter.new(
       and result.roster.rules.exclusive == exclusive
       and result.roster.places.is_empty()
       and result.last_number == 0
+      and result.now == 0
   }
 
   // A conflict quotes a cell that's really at fault.
@@ -97,12 +101,13 @@ pub fn Arbiter.new(
   }
 
   roster = Roster { rules: Rules.new(effect, exclusive), places: Map(), last_turn: 0 }
-  Arbiter { roster, last_number: 0 }
+  Arbiter { roster, last_number: 0, now: 0 }
 }
 
 // Begins an activity, which may have to wait. If a holder refuses it, this fails and nothing
-// changes.
-pub fn Arbiter.begin(edit self, kind: Kind, urgency: Int = 0) -> Begun<Kind> fails Refused<Kind> {
+// changes. One that would have to wait though its deadline has come is ended at once.
+pub fn Arbiter.begin(edit self, kind: Kind, urgency: Int = 0, deadline: Int? = none) -> Begun<Kind>
+    fails Refused<Kind> {
   claim terminates
 
   // It's refused exactly when the table says so, and then nothing changes.
@@ -120,7 +125,12 @@ pub fn Arbiter.begin(edit self, kind: Kind, urgency: Int = 0) -> Begun<Kind> fai
   claim identical(@roster.rules, old @roster.rules) and @roster.keeps_restraints(old @roster)
   claim @roster.keeps_places(old @roster) and @roster.ranks_new_holders_last(old @roster)
   claim if succeeds {
-    @roster.seats() == (old @roster).seats_after_begin(result.activity)
+    @roster.seats()
+      == if is_past_deadline(result.activity, @now) and (old @roster).is_held_up(result.activity) {
+        (old @roster).seats()
+      } else {
+        (old @roster).seats_after_begin(result.activity)
+      }
   }
 
   claim if succeeds {
@@ -137,6 +147,7 @@ pub fn Arbiter.begin(edit self, kind: Kind, urgency: Int = 0) -> Begun<Kind> fai
   claim if succeeds {
     result.activity.kind == kind
       and result.activity.urgency == urgency
+      and result.activity.deadline == deadline
       and result.activity.number == @last_number
       and @last_number == old @last_number + 1
       and any change in result.changes { change.activity == result.activity }
@@ -154,10 +165,11 @@ pub fn Arbiter.begin(edit self, kind: Kind, urgency: Int = 0) -> Begun<Kind> fai
 
   before = @states()
   @last_number += 1
-  activity = Activity { kind, number: @last_number, urgency }
-  @roster.add(activity)
+  activity = Activity { kind, number: @last_number, urgency, deadline }
+  lapses = activity.is_stale(@now) and @roster.would_hold_up(activity)
+  if not lapses { @roster.add(activity) }
 
-  // It may already have been ended by a waiting activity that it set free.
+  // It may have lapsed, or already have been ended by a waiting activity that it set free.
   var after = @states()
   if not after.has(activity) { after[activity] = :ended }
   Begun { activity, changes: changes_between(before, after) }
@@ -203,6 +215,25 @@ pub fn Arbiter.end(edit self, activity: Activity<Kind>) -> List<Change<Kind>> {
   before = @states()
   @roster.remove(activity)
   changes_between(before, @states())
+}
+
+// Tells the arbiter the time, in any unit, and returns the changes to carry out in order. All the
+// waiting activities whose deadlines have come are ended, and then any that this sets free take
+// their turns. The time starts at 0, and telling an earlier one changes nothing.
+pub fn Arbiter.tell_time(edit self, now: Int) -> List<Change<Kind>> {
+  @now = max(@now, now)
+  if not (@next_deadline() is some(deadline) and deadline <= now) { return [] }
+
+  before = @states()
+  @roster.remove_stale(now)
+  changes_between(before, @states())
+}
+
+// Returns the earliest deadline among the waiting activities, which is when to tell the time next.
+pub fn Arbiter.next_deadline(self) -> Int? {
+  @roster.places
+    .filter_map((activity, place) => if place is :queued { activity.deadline } else { none })
+    .min()
 }
 
 pub fn Arbiter.state(self, activity: Activity<Kind>) -> State {

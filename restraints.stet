@@ -29,30 +29,28 @@ fn Rules.waits_behind(self, activity: Activity<Kind>, other: Activity<Kind>) -> 
 
 // Says what `other` is doing to an activity. Between two holders, the cell that counts is the one
 // in which the later is the newcomer.
-fn Rules.restraint(
+//
+// This runs for every pair of holders, and a call takes five times as long if it isn't inline.
+inline fn Rules.restraint(
   self,
   other: Activity<Kind>,
   other_place: Place,
   activity: Activity<Kind>,
   place: Place,
 ) -> How? {
-  match (other_place, place) {
-    (:holding(_), :queued) => if @waits_for(activity, other) { :keeps_waiting } else { none }
-    (:queued, :queued) => if @waits_behind(activity, other) { :keeps_behind } else { none }
-    (:holding(other_turn), :holding(turn)) if turn < other_turn => match @effect(
-      other.kind, activity.kind,
-    ) {
+  :holding(other_turn) = other_place else {
+    return if place is :queued and @waits_behind(activity, other) { :keeps_behind } else { none }
+  }
+
+  match place {
+    :queued => if @waits_for(activity, other) { :keeps_waiting } else { none }
+    :holding(turn) if turn < other_turn => match @effect(other.kind, activity.kind) {
       :dim => :dims
       :suspend => :suspends
       :share | :start_dimmed | :end | :wait | :refuse => none
     }
-    (:holding(other_turn), :holding(turn)) if turn > other_turn => if @effect(
-      activity.kind, other.kind,
-    ) == :start_dimmed {
+    :holding(turn) if turn > other_turn and @effect(activity.kind, other.kind) == :start_dimmed =>
       :dims
-    } else {
-      none
-    }
-    (_, :holding(_)) => none
+    :holding(_) => none
   }
 }

@@ -59,6 +59,19 @@ fn Roster.remove(edit self, activity: Activity<Kind>) {
   proof an_ender_was_queued_all_along(old self, left, self, activity)
 }
 
+// They all leave before any other takes its turn, so none of them can start by being set free.
+fn Roster.remove_stale(edit self, now: Int) {
+  @places.retain((activity, place) => place is :holding(_) or not activity.is_stale(now))
+  @admit_all_ready()
+}
+
+// Whether a newcomer would have to wait.
+fn Roster.would_hold_up(self, activity: Activity<Kind>) -> Bool {
+  claim result == @is_held_up(activity)
+
+  @places.any((other, place) => @rules.restraint(other, place, activity, :queued) is not none)
+}
+
 fn Roster.state(self, activity: Activity<Kind>) -> State {
   proved require @is_settled()
   claim result == @due_state(activity)
@@ -85,8 +98,8 @@ fn Roster.is_restrained(self, activity: Activity<Kind>, place: Place, how: How) 
   @places.any((other, other_place) => @rules.restraint(other, other_place, activity, place) == how)
 }
 
-// How many at the start of a call's two lists are known not to hold up one queued activity. Without
-// this, releasing a long queue would take cubic time.
+// How many at the start of a call's two lists are known not to hold up an activity of some kind and
+// urgency. Without this, releasing a long queue would take cubic time.
 type Cleared { holders: Size = 0, queue: Size = 0 }
 
 // The search starts again after each admission, since that may set free an activity that was passed
@@ -101,9 +114,9 @@ fn Roster.admit_all_ready(edit self) {
   claim @seats() == @rules.served((old self).seats(), old @last_turn)
   claim @ends_only_with_cause(old self)
 
-  var holders = @places.filter((_, place) => place is :holding(_)).keys()
-  queue = @places.filter_map((activity, place) => if place is :queued { activity } else { none })
-  var cleared = Map<Activity<Kind>, Cleared>()
+  var holders = @places.filter_map((other, place) => if place is :queued { none } else { other })
+  queue = @places.filter_map((other, place) => if place is :queued { other } else { none })
+  var cleared = Map<(Kind, Int), Cleared>()
   while @next_ready(holders, queue, edit cleared) is some(activity) {
     decreases @places.count((_, place) => place is :queued)
     invariant @is_sound() and identical(@rules, old @rules) and @keeps_places(old self)
@@ -132,7 +145,7 @@ fn Roster.next_ready(
   self,
   holders: [Activity<Kind>],
   queue: [Activity<Kind>],
-  edit cleared: Map<Activity<Kind>, Cleared>,
+  edit cleared: Map<(Kind, Int), Cleared>,
 ) -> Activity<Kind>? {
   proved require @has_its_holders_in(holders) and @has_its_queue_in(queue)
   proved require @agrees_with(cleared, holders, queue)
@@ -150,7 +163,7 @@ fn Roster.next_ready(
     invariant @agrees_with(cleared, holders, queue)
 
     if place is not :queued or (next is some(it) and it.urgency >= activity.urgency) { continue }
-    edit clear = cleared.get_or_insert(activity, Cleared {})
+    edit clear = cleared.get_or_insert((activity.kind, activity.urgency), Cleared {})
     clear.holders = @first_blocker(activity, holders, clear.holders)
     if clear.holders < holders.size { continue }
     clear.queue = @first_ahead(activity, queue, clear.queue)

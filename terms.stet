@@ -11,6 +11,10 @@ spec fn Rules.is_consistent(self) -> Bool {
 
 spec fn is_active(state: State) -> Bool { state is :full | :dimmed }
 
+spec fn is_past_deadline<Kind: Key + Copy + Owned>(activity: Activity<Kind>, now: Int) -> Bool {
+  activity.deadline is some(deadline) and now >= deadline
+}
+
 // Whether the arbiter has used this activity's number.
 pub spec fn Arbiter.has_issued(self, activity: Activity<Kind>) -> Bool {
   activity.number <= @last_number
@@ -79,13 +83,15 @@ spec fn Roster.is_level_with_first(
 
 spec fn Roster.agrees_with(
   self,
-  cleared: Map<Activity<Kind>, Cleared>,
+  cleared: Map<(Kind, Int), Cleared>,
   holders: [Activity<Kind>],
   queue: [Activity<Kind>],
 ) -> Bool {
-  every activity, clear in cleared {
-    @is_clear_of_first(activity, clear.holders, holders)
-      and @is_level_with_first(activity, clear.queue, queue)
+  every activity, _ in @places {
+    if cleared.get((activity.kind, activity.urgency)) is some(clear) {
+      @is_clear_of_first(activity, clear.holders, holders)
+        and @is_level_with_first(activity, clear.queue, queue)
+    }
   }
 }
 

@@ -5,13 +5,15 @@ import interrupts { Activity, Arbiter, Effect }
 import random
 import tasks
 
-// Returns how many changes an `end` makes. The limit is under twice what the slowest needs.
+// This is under twice what the slowest call needs.
+fn square_time(count: Int) -> tasks.Limits { tasks.Limits { cpu: :total(1us * count * count / 4) } }
+
+// Returns how many changes an `end` makes.
 fn end_in_square_time<Kind: Key + Copy + Owned>(
   arbiter: Arbiter<Kind>,
   activity: Activity<Kind>,
 ) -> Int {
-  count = arbiter.states().size
-  tasks.isolated(limits: tasks.Limits { cpu: :total(1us * count * count / 4) }, () => {
+  tasks.isolated(limits: square_time(arbiter.states().size), () => {
     var own = copy arbiter
     own.end(activity).size
   })
@@ -47,6 +49,20 @@ test "banners are released quickly, past others that are behind the newest dialo
   for id in 300..600 { _ = screen.begin(:banner(id), urgency: id) }
   _ = screen.begin(:dialog(0))
   expect end_in_square_time(screen, lock) == 301
+}
+
+test "many dialogs lapse quickly, and release as many banners that were behind them" {
+  var screen = Arbiter<Window>.new(banners_last)
+  _ = screen.begin(:modal)
+  for id in 0..300 {
+    _ = screen.begin(:dialog(id), urgency: 300 + id, deadline: 1 + id)
+  }
+
+  for id in 0..300 { _ = screen.begin(:banner(id), urgency: id) }
+  expect 600 == tasks.isolated(limits: square_time(601), () => {
+    var own = copy screen
+    own.tell_time(300).size
+  })
 }
 
 // No two activities have the same kind, and their group picks their cells.

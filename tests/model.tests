@@ -10,12 +10,15 @@ type Kind = Int where 0 <= it <= 3
 type Cells = [[Effect; 4]; 4]
 type Urgency = Int where -1 <= it <= 2
 
+// How far a deadline, or a time that's told, is from the latest time.
+type Delay = Int where -1 <= it <= 6
+
 // The number in `end` picks one of the activities that have begun, even if it has ended.
-type Step = begin(Kind) | begin_with(Kind, Urgency) | end(u8)
+type Step = begin(Kind) | begin_with(Kind, Urgency, Delay?) | end(u8) | tell_time(Delay)
 
 fn look_up(newcomer: Int, holder: Int, cells: Cells) -> Effect { cells[newcomer][holder] }
 
-data Entry { number: Int, kind: Int, urgency: Int = 0 }
+data Entry { number: Int, kind: Int, urgency: Int = 0, deadline: Int? = none }
 data Hold { by: Int, on: Int, how: How }
 
 type Model {
@@ -23,6 +26,7 @@ type Model {
   holders: List<Entry> = [],
   queue: List<Entry> = [],
   holds: List<Hold> = [],
+  now: Int = 0,
 }
 
 fn Model.cell(self, entry: Entry, holder: Entry) -> Effect {
@@ -44,7 +48,17 @@ fn Model.is_blocked(self, entry: Entry) -> Bool {
 }
 
 fn Model.begin(edit self, entry: Entry) {
-  if @is_blocked(entry) { @queue.push(entry) } else { @start(entry) }
+  if not @is_blocked(entry) { @start(entry) } else if entry.can_wait_at(@now) { @queue.push(entry) }
+
+  @serve_queue()
+}
+
+fn Entry.can_wait_at(self, now: Int) -> Bool { @deadline.map(deadline => now < deadline) else true }
+
+fn Model.tell_time(edit self, now: Int) {
+  if now < @now { return }
+  @now = now
+  @queue.retain(entry => entry.can_wait_at(now))
   @serve_queue()
 }
 
@@ -136,13 +150,16 @@ fn compare(cells: Cells, steps: [Step]) {
   var seen = Map<Activity<Int>, State>()
   for step in steps {
     match step {
-      :begin(kind) | :begin_with(kind, _) => {
+      :begin(kind) | :begin_with(kind, _, _) => {
         var entry = Entry { number: seen.size + 1, kind }
-        if step is :begin_with(_, urgency) { entry.urgency = urgency }
+        if step is :begin_with(_, urgency, delay) {
+          entry.urgency = urgency
+          entry.deadline = delay.map(it => model.now + it)
+        }
 
         refusers = model.holders_meeting(entry, [:refuse])
         before = copy arbiter
-        begun = arbiter.begin(kind, entry.urgency) catch refused {
+        begun = arbiter.begin(kind, entry.urgency, entry.deadline) catch refused {
           expect not refusers.is_empty() and refused.by.map(by => by.number) == refusers
           expect arbiter.states() == before.states()
           continue
@@ -159,8 +176,14 @@ fn compare(cells: Cells, steps: [Step]) {
         model.serve_queue()
         carry_out(edit seen, arbiter.end(activity), exclusive)
       }
+      :tell_time(delay) => {
+        now = model.now + delay
+        model.tell_time(now)
+        carry_out(edit seen, arbiter.tell_time(now), exclusive)
+      }
     }
 
+    expect arbiter.next_deadline() == model.queue.filter_map(it => it.deadline).sorted().first()
     states = arbiter.states()
     for activity, state in seen {
       explanation = arbiter.explain(activity)
@@ -204,7 +227,20 @@ test "it agrees with the model on long runs with urgencies" (seed: u64) {
   var rng = random.new(seed)
   cells = draw_cells(edit rng)
   steps = List.filled_by(40, _ => match rng.below(5) {
-    0..=2 => Step.begin_with(rng.below(4), rng.below(4) - 1)
+    0..=2 => Step.begin_with(rng.below(4), rng.below(4) - 1, none)
+    else => Step.end(u8(rng.below(256)))
+  })
+
+  compare(cells, steps)
+}
+
+test "it agrees with the model on long runs with urgencies and deadlines" (seed: u64) {
+  var rng = random.new(seed)
+  cells = draw_cells(edit rng)
+  steps = List.filled_by(60, _ => match rng.below(8) {
+    0..=2 => Step.begin_with(rng.below(4), rng.below(4) - 1, rng.below(8) - 1)
+    3 | 4 => Step.begin_with(rng.below(4), rng.below(4) - 1, none)
+    5 => Step.tell_time(rng.below(8) - 1)
     else => Step.end(u8(rng.below(256)))
   })
 
