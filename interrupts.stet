@@ -63,6 +63,8 @@ Refused<Kind: Shown> is Shown {
 pub type Arbiter<Kind: Key + Copy + Owned> { roster: Roster<Kind>, last_number: Int, now: Int }
   claim @roster.rules.is_consistent() and @roster.is_sound() and @roster.is_settled()
   claim every activity, _ in @roster.places { activity.number <= @last_number }
+  // Nothing goes on waiting once its deadline has come.
+  claim every activity, _ in @roster.places { not @roster.is_overdue(activity, @now) }
   // No call changes the table or the exclusive pairs, or lifts a restraint early.
   claim every method {
     identical(@roster.rules, old @roster.rules) and @roster.keeps_restraints(old @roster)
@@ -109,6 +111,7 @@ pub fn Arbiter.new(
 pub fn Arbiter.begin(edit self, kind: Kind, urgency: Int = 0, deadline: Int? = none) -> Begun<Kind>
     fails Refused<Kind> {
   claim terminates
+  claim @now == old @now
 
   // It's refused exactly when the table says so, and then nothing changes.
   claim fails == any holder, place in old @roster.places {
@@ -180,7 +183,7 @@ pub fn Arbiter.begin(edit self, kind: Kind, urgency: Int = 0, deadline: Int? = n
 // and then there are none.
 pub fn Arbiter.end(edit self, activity: Activity<Kind>) -> List<Change<Kind>> {
   claim terminates
-  claim @state(activity) == :ended and @last_number == old @last_number
+  claim @state(activity) == :ended and @last_number == old @last_number and @now == old @now
   claim identical(@roster.rules, old @roster.rules) and @roster.keeps_restraints(old @roster)
   claim @roster.keeps_places(old @roster) and @roster.ranks_new_holders_last(old @roster)
   claim @roster.seats() == (old @roster).seats_after_end(activity)
@@ -221,16 +224,51 @@ pub fn Arbiter.end(edit self, activity: Activity<Kind>) -> List<Change<Kind>> {
 // waiting activities whose deadlines have come are ended, and then any that this sets free take
 // their turns. The time starts at 0, and telling an earlier one changes nothing.
 pub fn Arbiter.tell_time(edit self, now: Int) -> List<Change<Kind>> {
-  @now = max(@now, now)
-  if not (@next_deadline() is some(deadline) and deadline <= now) { return [] }
+  claim terminates
+  claim @now == max(old @now, now) and @last_number == old @last_number
+  claim identical(@roster.rules, old @roster.rules) and @roster.keeps_restraints(old @roster)
+  claim @roster.keeps_places(old @roster) and @roster.ranks_new_holders_last(old @roster)
+  claim @roster.seats() == (old @roster).seats_after_time(now)
+  claim every change in result { change.from is not none }
+  claim if any activity, _ in old @roster.places { (old @roster).is_overdue(activity, now) } {
+    leads_between(result, (old self).states(), @states()) and has_one_each(result)
+  } else {
+    identical(@roster, old @roster) and result.is_empty()
+  }
+
+  // Whatever was waiting past its deadline has ended, and hasn't started instead.
+  claim every activity, _ in @roster.places { not (old @roster).is_overdue(activity, now) }
+
+  // Nothing else is ended unless an activity that this set free has a cell that says so.
+  claim @roster.ends_only_overdue_or_with_cause(old @roster, now)
+
+  claim if now <= old @now { identical(self, old self) and result.is_empty() }
+
+  if not (@next_deadline() is some(deadline) and deadline <= now) {
+    proof an_early_time_moves_nobody(@roster, now)
+    @now = max(@now, now)
+    return []
+  }
 
   before = @states()
   @roster.remove_stale(now)
+  @now = now
   changes_between(before, @states())
 }
 
 // Returns the earliest deadline among the waiting activities, which is when to tell the time next.
 pub fn Arbiter.next_deadline(self) -> Int? {
+  claim every activity, place in @roster.places {
+    if place is :queued and activity.deadline is some(deadline) {
+      result is some(next) and next <= deadline
+    }
+  }
+
+  claim if result is some(next) {
+    next > @now
+      and any activity, place in @roster.places { place is :queued and activity.deadline == next }
+  }
+
   @roster.places
     .filter_map((activity, place) => if place is :queued { activity.deadline } else { none })
     .min()

@@ -12,7 +12,7 @@ pub proof fn exclusive_kinds_are_never_active_together<Kind: Key + Copy + Owned>
   claim not (is_active(arbiter.state(a)) and is_active(arbiter.state(b)))
 }
 
-// `begin` and `end` claim the first two of these conditions for the changes that they return.
+// Each call that returns changes claims the first two of these conditions for them.
 pub proof fn exclusive_kinds_stay_apart_between_changes<Kind: Key + Copy + Owned>(
   before: Arbiter<Kind>,
   after: Arbiter<Kind>,
@@ -36,7 +36,7 @@ pub proof fn exclusive_kinds_stay_apart_between_changes<Kind: Key + Copy + Owned
   exclusive_kinds_are_never_active_together(after, a, b)
 }
 
-// With the claim of `begin` and `end` that no restraint is lifted early, this says that an activity
+// With the claim of each call that no restraint is lifted early, this says that an activity
 // returns to full strength just when the last of them has gone.
 pub proof fn full_strength_means_unrestrained<Kind: Key + Copy + Owned>(
   arbiter: Arbiter<Kind>,
@@ -66,6 +66,20 @@ pub proof fn whatever_is_held_back_has_a_reason<Kind: Key + Copy + Owned>(
       } else {
         arbiter.state(restraint.by) is :full | :dimmed | :suspended
       }
+  }
+
+  spec roster = arbiter.roster
+  whatever_is_queued_is_restrained(roster, activity)
+  if explanation.restraints.first() is some(first) {
+    prove roster.restrains(first.by, activity, first.how)
+    prove roster.has_restraint(activity, first.how)
+  } else {
+    prove every other, _ in roster.places {
+      every how: How {
+        not explanation.restraints.has(Restraint { by: other, how })
+          and not roster.restrains(other, activity, how)
+      }
+    }
   }
 }
 

@@ -1,5 +1,5 @@
-// Exactly who is left after a call, and in what order they became holders. The claims of `begin`
-// and `end` are written in these terms, so keep them apart from the code in roster.stet.
+// Exactly who is left after a call, and in what order they became holders. The claims of the calls
+// are written in these terms, so keep them apart from the code in roster.stet.
 
 part of interrupts
 
@@ -20,6 +20,15 @@ spec fn Roster.seats_after_begin(self, newcomer: Activity<Kind>) -> [Seat<Kind>]
 
 spec fn Roster.seats_after_end(self, ended: Activity<Kind>) -> [Seat<Kind>] {
   @rules.served(@seats().filter(seat => seat.activity != ended), @last_turn)
+}
+
+spec fn Roster.seats_after_time(self, now: Int) -> [Seat<Kind>] {
+  @rules.served(@seats_in_time(now), @last_turn)
+}
+
+// The holders, and those in the queue whose deadlines haven't come.
+spec fn Roster.seats_in_time(self, now: Int) -> [Seat<Kind>] {
+  @seats().filter(seat => seat.turn is not none or not is_past_deadline(seat.activity, now))
 }
 
 // The activity that's next up takes the next turn, until none is ready.

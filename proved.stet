@@ -3,7 +3,7 @@
 
 import ./interrupts { Activity, Arbiter, Change, State }
 
-pub type Call = begin(Int) | end(Activity<Int>)
+pub type Call = begin(Int, Int, Int?) | end(Activity<Int>) | tell_time(Int)
 
 // A holder is still there, and at full strength, once all that restrain it have ended. `others` may
 // be in any order, and have repeats and bystanders.
@@ -98,7 +98,8 @@ fn make(edit arbiter: Arbiter<Int>, call: Call) -> List<Change<Int>> {
   }
 
   match call {
-    :begin(kind) => arbiter.begin(kind).changes catch _ { [] }
+    :begin(kind, urgency, deadline) => arbiter.begin(kind, urgency, deadline).changes catch _ { [] }
     :end(activity) => arbiter.end(activity)
+    :tell_time(now) => arbiter.tell_time(now)
   }
 }

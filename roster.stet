@@ -12,13 +12,15 @@ type Roster<Kind: Key + Copy + Owned> {
 
 // A newcomer joins the queue, and leaves it at once if it has nothing to wait for.
 fn Roster.add(edit self, activity: Activity<Kind>) {
-  proved require @is_sound() and every other, _ in @places { other.number < activity.number }
+  proved require @is_sound() and @is_settled()
+  proved require every other, _ in @places { other.number < activity.number }
   claim @is_sound() and @is_settled()
   claim identical(@rules, old @rules)
     and @keeps_places(old self)
     and @ranks_new_holders_last(old self)
   claim every other, _ in @places { other == activity or (old @places).has(other) }
   claim @seats() == (old self).seats_after_begin(activity)
+  claim if @places.get(activity) is some(:queued) { (old self).is_held_up(activity) }
   claim every gone, _ in old @places {
     @places.has(gone)
       or @rules.effect(activity.kind, gone.kind) == :end
@@ -28,6 +30,7 @@ fn Roster.add(edit self, activity: Activity<Kind>) {
   @places[activity] = :queued
   spec joined = self
   @admit_all_ready()
+  proof only_the_newcomer_can_go_first(old self, joined, self, activity)
   proof an_ender_was_queued_all_along(old self, joined, self, activity)
 }
 
@@ -61,8 +64,23 @@ fn Roster.remove(edit self, activity: Activity<Kind>) {
 
 // They all leave before any other takes its turn, so none of them can start by being set free.
 fn Roster.remove_stale(edit self, now: Int) {
+  proved require @is_sound()
+  claim @is_sound() and @is_settled()
+  claim identical(@rules, old @rules)
+    and @keeps_places(old self)
+    and @ranks_new_holders_last(old self)
+  claim every other, _ in @places {
+    (old @places).has(other) and not (old self).is_overdue(other, now)
+  }
+
+  claim @seats() == (old self).seats_after_time(now)
+  claim @ends_only_overdue_or_with_cause(old self, now)
+
   @places.retain((activity, place) => place is :holding(_) or not activity.is_stale(now))
+  prove @seats() == (old self).seats_in_time(now)
+  spec left = self
   @admit_all_ready()
+  proof an_ender_was_in_time(old self, left, self, now)
 }
 
 // Whether a newcomer would have to wait.
@@ -73,7 +91,6 @@ fn Roster.would_hold_up(self, activity: Activity<Kind>) -> Bool {
 }
 
 fn Roster.state(self, activity: Activity<Kind>) -> State {
-  proved require @is_settled()
   claim result == @due_state(activity)
 
   place = @places.get(activity) else return :ended
@@ -113,6 +130,7 @@ fn Roster.admit_all_ready(edit self) {
   claim every activity, _ in @places { (old @places).has(activity) }
   claim @seats() == @rules.served((old self).seats(), old @last_turn)
   claim @ends_only_with_cause(old self)
+  claim @began_with_a_ready_one(old self)
 
   var holders = @places.filter_map((other, place) => if place is :queued { none } else { other })
   queue = @places.filter_map((other, place) => if place is :queued { other } else { none })
@@ -124,6 +142,7 @@ fn Roster.admit_all_ready(edit self) {
     invariant @rules.served(@seats(), @last_turn)
       == @rules.served((old self).seats(), old @last_turn)
     invariant every other, _ in @places { (old @places).has(other) }
+    invariant @began_with_a_ready_one(old self)
     invariant @has_its_holders_in(holders) and @has_its_queue_in(queue)
     invariant @agrees_with(cleared, holders, queue)
 
@@ -133,6 +152,7 @@ fn Roster.admit_all_ready(edit self) {
     spec before = self
     @admit(activity)
     proof an_admission_accounts_for_what_it_ends(old self, before, self, activity)
+    proof an_admission_keeps_the_counts(before, self, activity, cleared, holders, queue)
     holders.push(activity)
   }
 }
@@ -158,18 +178,31 @@ fn Roster.next_ready(
   }
 
   proof ready_means_unblocked(self)
+  spec seats = @seats()
+  spec var passed = 0
+  spec var next_at = 0
   var next: Activity<Kind>? = none
   for activity, place in @places {
     invariant @agrees_with(cleared, holders, queue)
+    invariant passed + _rest.size() == seats.size and 0 <= passed
+    invariant if next is some(it) {
+      @rules.leads_the_first(seats, passed, next_at) and seats[next_at].activity == it
+    } else {
+      every at in 0..passed { not @rules.is_ready(seats, seats[at]) }
+    }
 
+    spec passed += 1
     if place is not :queued or (next is some(it) and it.urgency >= activity.urgency) { continue }
     edit clear = cleared.get_or_insert((activity.kind, activity.urgency), Cleared {})
     clear.holders = @first_blocker(activity, holders, clear.holders)
     if clear.holders < holders.size { continue }
     clear.queue = @first_ahead(activity, queue, clear.queue)
-    if clear.queue == queue.size { next = activity }
+    if clear.queue < queue.size { continue }
+    next = activity
+    spec next_at = passed - 1
   }
 
+  proof if next is not none { the_leader_is_next_up(@rules, seats, next_at) }
   next
 }
 

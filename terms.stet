@@ -15,6 +15,10 @@ spec fn is_past_deadline<Kind: Key + Copy + Owned>(activity: Activity<Kind>, now
   activity.deadline is some(deadline) and now >= deadline
 }
 
+spec fn Roster.is_overdue(self, activity: Activity<Kind>, now: Int) -> Bool {
+  @places.get(activity) is some(:queued) and is_past_deadline(activity, now)
+}
+
 // Whether the arbiter has used this activity's number.
 pub spec fn Arbiter.has_issued(self, activity: Activity<Kind>) -> Bool {
   activity.number <= @last_number
@@ -149,13 +153,10 @@ spec fn Roster.has_restraint(self, activity: Activity<Kind>, how: How) -> Bool {
   any other, _ in @places { @restrains(other, activity, how) }
 }
 
-// The strongest restraint decides.
+// For a holder, the strongest restraint decides. `is_settled` says that the queued are restrained.
 spec fn Roster.due_state(self, activity: Activity<Kind>) -> State {
   if not @places.has(activity) { return :ended }
-  if @has_restraint(activity, :keeps_waiting) or @has_restraint(activity, :keeps_behind) {
-    return :waiting
-  }
-
+  if @places.get(activity) is some(:queued) { return :waiting }
   if @has_restraint(activity, :suspends) { return :suspended }
   if @has_restraint(activity, :dims) { :dimmed } else { :full }
 }
@@ -239,6 +240,15 @@ spec fn Roster.ends_only_with_cause(self, before: Roster<Kind>) -> Bool {
   }
 }
 
+// One that lapses never takes its turn, so it can't be the cause.
+spec fn Roster.ends_only_overdue_or_with_cause(self, before: Roster<Kind>, now: Int) -> Bool {
+  every gone, _ in before.places {
+    @places.has(gone) or before.is_overdue(gone, now) or any ender, _ in before.places {
+      not is_past_deadline(ender, now) and @was_ended_by(before, gone, ender)
+    }
+  }
+}
+
 // Whether a change leaves its activity active, and stronger than it was.
 spec fn is_rise<Kind: Key + Copy + Owned>(change: Change<Kind>) -> Bool {
   is_active(change.to) and change.from is not some(:full)
@@ -246,7 +256,7 @@ spec fn is_rise<Kind: Key + Copy + Owned>(change: Change<Kind>) -> Bool {
 
 // Whether these changes lead from one set of states to another. Each activity whose state differs
 // has a change that says so, and the rises come last. The only other change that this allows is
-// from new to ended, for an activity that's in neither set, so `begin` and `end` say which is new.
+// from new to ended, for an activity that's in neither set, so each call says which is new.
 spec fn leads_between<Kind: Key + Copy + Owned>(
   changes: [Change<Kind>],
   before: Map<Activity<Kind>, State>,

@@ -2,14 +2,14 @@
 
 import interrupts { Arbiter, Effect }
 
-type Kind = shares | stacks | queues | follows | blocks | lingers(Int)
+type Kind = shares | stacks | queues | follows | blocks | lingers(Int) | trails(Int)
 
 table effect(newcomer: Kind, holder: Kind) -> Effect {
-  :stacks     | :stacks            => :suspend
-  :queues     | :queues            => :wait
-  :follows    | :blocks            => :wait
-  :lingers(_) | :blocks or :stacks => :wait
-  _           | _                  => :share
+  :stacks     | :stacks                          => :suspend
+  :queues     | :queues                          => :wait
+  :follows    | :blocks                          => :wait
+  :lingers(_) | :blocks or :stacks or :trails(_) => :wait
+  _           | _                                => :share
 }
 
 // Begins `count` activities of one kind behind a `blocks`, and then ends them all, oldest first.
@@ -38,11 +38,28 @@ fn release(count: Size) {
   Console.print("one call with {changes.size} changes: {Clock.monotonic() - started}")
 }
 
+// Times the one call in which half of a queue lapses, and sets free the other half that was behind
+// it. Every kind and every urgency is different, and the newest is the most urgent.
+fn lapse(count: Size) {
+  var arbiter = Arbiter<Kind>.new(effect)
+  _ = arbiter.begin(:stacks)
+  for at in 0..count / 2 {
+    _ = arbiter.begin(:lingers(at), urgency: count + at, deadline: 1)
+  }
+
+  for at in 0..count / 2 { _ = arbiter.begin(:trails(at), urgency: at) }
+
+  started = Clock.monotonic()
+  changes = arbiter.tell_time(arbiter.next_deadline() else return)
+  Console.print("one deadline with {changes.size} changes: {Clock.monotonic() - started}")
+}
+
 fn main() -> u8 {
   [argument] = Env.args() else return usage()
   count = Size.of(argument.to_int() else return usage()) else return usage()
   for kind in [Kind.shares, Kind.stacks, Kind.queues, Kind.follows] { crowd(kind, count) }
   release(count)
+  lapse(count)
   0
 }
 

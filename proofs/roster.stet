@@ -22,6 +22,27 @@ proof fn an_ender_was_queued_all_along<Kind: Key + Copy + Owned>(
   }
 }
 
+// `middle` is `start` once those that are overdue have been removed.
+proof fn an_ender_was_in_time<Kind: Key + Copy + Owned>(
+  start: Roster<Kind>,
+  middle: Roster<Kind>,
+  now: Roster<Kind>,
+  time: Int,
+) {
+  require identical(start.rules, middle.rules)
+  require every other, place in middle.places {
+    start.places.get(other) == place and not start.is_overdue(other, time)
+  }
+
+  require every other, _ in start.places {
+    start.is_overdue(other, time) or middle.places.has(other)
+  }
+
+  require now.ends_only_with_cause(middle)
+
+  claim now.ends_only_overdue_or_with_cause(start, time)
+}
+
 proof fn an_admission_accounts_for_what_it_ends<Kind: Key + Copy + Owned>(
   start: Roster<Kind>,
   before: Roster<Kind>,
@@ -58,4 +79,99 @@ proof fn a_late_end_moves_nobody<Kind: Key + Copy + Owned>(
   claim roster.seats_after_end(activity) == roster.seats()
 
   prove roster.rules.next_up(roster.seats()) is none
+}
+
+proof fn an_early_time_moves_nobody<Kind: Key + Copy + Owned>(roster: Roster<Kind>, now: Int) {
+  require roster.is_settled()
+  require every activity, _ in roster.places { not roster.is_overdue(activity, now) }
+  claim roster.seats_in_time(now) == roster.seats() and roster.rules.next_up(roster.seats()) is none
+}
+
+proof fn whatever_is_queued_is_restrained<Kind: Key + Copy + Owned>(
+  roster: Roster<Kind>,
+  activity: Activity<Kind>,
+) {
+  require roster.is_settled()
+  claim if roster.places.get(activity) is some(:queued) {
+    roster.has_restraint(activity, :keeps_waiting) or roster.has_restraint(activity, :keeps_behind)
+  }
+
+  if roster.places.get(activity) is some(:queued) {
+    prove roster.is_held_up(activity)
+    prove every other, _ in roster.places {
+      roster.restrains(other, activity, :keeps_waiting) == roster.blocks(other, activity)
+        and roster.restrains(other, activity, :keeps_behind) == roster.is_ahead_of(other, activity)
+    }
+  }
+}
+
+// Whether, of the first `count` seats, the one at `best` is the first of the most urgent that are
+// ready.
+spec fn Rules.leads_the_first(self, seats: [Seat<Kind>], count: Int, best: Int) -> Bool {
+  0 <= best < count <= seats.size and @is_ready(seats, seats[best]) and every at in 0..count {
+    if @is_ready(seats, seats[at]) {
+      seats[at].activity.urgency < seats[best].activity.urgency
+        or (seats[at].activity.urgency == seats[best].activity.urgency and best <= at)
+    }
+  }
+}
+
+proof fn the_leader_is_next_up<Kind: Key + Copy + Owned>(
+  rules: Rules<Kind>,
+  seats: [Seat<Kind>],
+  best: Int,
+) {
+  require rules.leads_the_first(seats, seats.size, best)
+  claim rules.next_up(seats) == seats[best].activity
+
+  prove rules.leads(seats, seats[best])
+  prove every at in 0..best { not rules.leads(seats, seats[at]) }
+}
+
+// Whether nothing has happened since `before`, or else one that was ready then has left the queue.
+spec fn Roster.began_with_a_ready_one(self, before: Roster<Kind>) -> Bool {
+  identical(self, before) or any first, place in before.places {
+    place is :queued and not before.is_held_up(first) and @places.get(first) is not some(:queued)
+  }
+}
+
+// Joining the queue sets nobody else free.
+proof fn only_the_newcomer_can_go_first<Kind: Key + Copy + Owned>(
+  start: Roster<Kind>,
+  joined: Roster<Kind>,
+  now: Roster<Kind>,
+  newcomer: Activity<Kind>,
+) {
+  require identical(start.rules, joined.rules) and start.is_settled() and now.is_settled()
+  require not start.places.has(newcomer) and joined.places.get(newcomer) is some(:queued)
+  require every other: Activity<Kind> {
+    other == newcomer or joined.places.get(other) == start.places.get(other)
+  }
+
+  require now.began_with_a_ready_one(joined)
+  claim if now.places.get(newcomer) is some(:queued) { start.is_held_up(newcomer) }
+
+  prove every other, place in start.places {
+    if place is :queued { joined.is_held_up(other) }
+  }
+
+  prove if joined.is_held_up(newcomer) { start.is_held_up(newcomer) }
+}
+
+proof fn an_admission_keeps_the_counts<Kind: Key + Copy + Owned>(
+  before: Roster<Kind>,
+  now: Roster<Kind>,
+  admitted: Activity<Kind>,
+  cleared: Map<(Kind, Int), Cleared>,
+  holders: [Activity<Kind>],
+  queue: [Activity<Kind>],
+) {
+  require identical(before.rules, now.rules) and before.agrees_with(cleared, holders, queue)
+  require before.places.has(admitted) and not holders.has(admitted)
+  require now.places.get(admitted) is some(:holding(_))
+  require every other, place in now.places {
+    other == admitted or before.places.get(other) == place
+  }
+
+  claim now.agrees_with(cleared, holders + [admitted], queue)
 }
