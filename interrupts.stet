@@ -156,10 +156,21 @@ pub fn Arbiter.begin(edit self, kind: Kind, urgency: Int = 0, deadline: Int? = n
       and any change in result.changes { change.activity == result.activity }
   }
 
-  // Nothing is ended unless the newcomer, or an activity that it set free, has a cell that says so.
+  // Nothing overtakes a more urgent activity that would wait for it, and nor does the newcomer.
+  claim every other, place in old @roster.places {
+    if place is :queued { @roster.has_not_overtaken(old @roster, other) }
+  }
+
+  claim if succeeds {
+    @roster.has_not_overtaken(old @roster, result.activity)
+      or (is_past_deadline(result.activity, @now) and identical(@roster, old @roster))
+  }
+
+  // Nothing is ended unless the newcomer, or an activity that it set free, has a cell that says so
+  // and is at least as urgent.
   claim every gone, _ in old @roster.places {
     @roster.places.has(gone)
-      or @roster.rules.effect(kind, gone.kind) == :end
+      or (@roster.rules.effect(kind, gone.kind) == :end and gone.urgency <= urgency)
       or any ender, _ in old @roster.places { @roster.was_ended_by(old @roster, gone, ender) }
   }
 
@@ -195,6 +206,10 @@ pub fn Arbiter.end(edit self, activity: Activity<Kind>) -> List<Change<Kind>> {
     gone == activity or @roster.places.has(gone) or any ender, _ in old @roster.places {
       ender != activity and @roster.was_ended_by(old @roster, gone, ender)
     }
+  }
+
+  claim every other, place in old @roster.places {
+    if place is :queued and other != activity { @roster.has_not_overtaken(old @roster, other) }
   }
 
   // A holder that no waiting activity threatens stays, and gains no restraint.
@@ -241,6 +256,12 @@ pub fn Arbiter.tell_time(edit self, now: Int) -> List<Change<Kind>> {
 
   // Nothing else is ended unless an activity that this set free has a cell that says so.
   claim @roster.ends_only_overdue_or_with_cause(old @roster, now)
+
+  claim every other, place in old @roster.places {
+    if place is :queued and not is_past_deadline(other, now) {
+      @roster.has_not_overtaken(old @roster, other)
+    }
+  }
 
   claim if now <= old @now { identical(self, old self) and result.is_empty() }
 

@@ -83,6 +83,32 @@ pub proof fn whatever_is_held_back_has_a_reason<Kind: Key + Copy + Owned>(
   }
 }
 
+pub proof fn nothing_is_suspended_by_a_less_urgent_activity<Kind: Key + Copy + Owned>(
+  arbiter: Arbiter<Kind>,
+  activity: Activity<Kind>,
+) {
+  claim every restraint in arbiter.explain(activity).restraints {
+    if restraint.how == :suspends { restraint.by.urgency >= activity.urgency }
+  }
+}
+
+// So waiting activities never block each other in a circle.
+pub proof fn nothing_waits_unless_there_is_a_holder<Kind: Key + Copy + Owned>(
+  arbiter: Arbiter<Kind>,
+  activity: Activity<Kind>,
+) {
+  require arbiter.state(activity) == :waiting
+
+  claim any _, place in arbiter.roster.places { place is :holding(_) }
+
+  // The most urgent of all can't be behind another.
+  if arbiter.roster.places.keys().max_by(other => other.urgency) is some(most_urgent) {
+    prove every other, _ in arbiter.roster.places {
+      not arbiter.roster.is_ahead_of(other, most_urgent)
+    }
+  }
+}
+
 // This would still catch a holder that's left out, if the code and sentences.stet were reworded
 // alike.
 pub proof fn the_sentence_names_every_restraint<Kind: Key + Copy + Owned + Shown>(

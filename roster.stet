@@ -23,8 +23,13 @@ fn Roster.add(edit self, activity: Activity<Kind>) {
   claim if @places.get(activity) is some(:queued) { (old self).is_held_up(activity) }
   claim every gone, _ in old @places {
     @places.has(gone)
-      or @rules.effect(activity.kind, gone.kind) == :end
+      or (@rules.effect(activity.kind, gone.kind) == :end and gone.urgency <= activity.urgency)
       or any ender, _ in old @places { @was_ended_by(old self, gone, ender) }
+  }
+
+  claim @has_not_overtaken(old self, activity)
+  claim every other, place in old @places {
+    if place is :queued { @has_not_overtaken(old self, other) }
   }
 
   @places[activity] = :queued
@@ -46,6 +51,10 @@ fn Roster.remove(edit self, activity: Activity<Kind>) {
     gone == activity
       or @places.has(gone)
       or any ender, _ in old @places { ender != activity and @was_ended_by(old self, gone, ender) }
+  }
+
+  claim every other, place in old @places {
+    if place is :queued and other != activity { @has_not_overtaken(old self, other) }
   }
 
   claim if not (old @places).has(activity) { identical(self, old self) }
@@ -75,6 +84,9 @@ fn Roster.remove_stale(edit self, now: Int) {
 
   claim @seats() == (old self).seats_after_time(now)
   claim @ends_only_overdue_or_with_cause(old self, now)
+  claim every other, place in old @places {
+    if place is :queued and not is_past_deadline(other, now) { @has_not_overtaken(old self, other) }
+  }
 
   @places.retain((activity, place) => place is :holding(_) or not activity.is_stale(now))
   prove @seats() == (old self).seats_in_time(now)
@@ -131,6 +143,7 @@ fn Roster.admit_all_ready(edit self) {
   claim @seats() == @rules.served((old self).seats(), old @last_turn)
   claim @ends_only_with_cause(old self)
   claim @began_with_a_ready_one(old self)
+  claim @lets_none_overtake(old self)
 
   var holders = @places.filter_map((other, place) => if place is :queued { none } else { other })
   queue = @places.filter_map((other, place) => if place is :queued { other } else { none })
@@ -143,6 +156,7 @@ fn Roster.admit_all_ready(edit self) {
       == @rules.served((old self).seats(), old @last_turn)
     invariant every other, _ in @places { (old @places).has(other) }
     invariant @began_with_a_ready_one(old self)
+    invariant @lets_none_overtake(old self)
     invariant @has_its_holders_in(holders) and @has_its_queue_in(queue)
     invariant @agrees_with(cleared, holders, queue)
 
@@ -152,6 +166,7 @@ fn Roster.admit_all_ready(edit self) {
     spec before = self
     @admit(activity)
     proof an_admission_accounts_for_what_it_ends(old self, before, self, activity)
+    proof an_admission_overtakes_nobody(old self, before, self, activity)
     proof an_admission_keeps_the_counts(before, self, activity, cleared, holders, queue)
     holders.push(activity)
   }

@@ -105,7 +105,8 @@ spec fn Roster.refuses(self, holder: Activity<Kind>, kind: Kind) -> Bool {
 
 spec fn Roster.is_sound(self) -> Bool { is_oldest_first(@places.keys()) and @has_sound_turns() }
 
-// No two holders have the same turn, and the table let each one join all the earlier ones.
+// No two holders have the same turn, and the table and their urgencies let each one join all the
+// earlier ones.
 spec fn Roster.has_sound_turns(self) -> Bool {
   every a, a_place in @places {
     if a_place is :holding(a_turn) {
@@ -113,6 +114,7 @@ spec fn Roster.has_sound_turns(self) -> Bool {
         if b != a and b_place is :holding(b_turn) and b_turn <= a_turn {
           b_turn < a_turn
             and @rules.effect(a.kind, b.kind) is :share | :dim | :start_dimmed | :suspend
+            and (@rules.effect(a.kind, b.kind) != :suspend or b.urgency <= a.urgency)
         }
       }
     }
@@ -201,6 +203,27 @@ spec fn Roster.ranks_new_holders_last(self, before: Roster<Kind>) -> Bool {
   }
 }
 
+// Whether an activity is still waiting, if a more urgent one is too whose cell for it says wait or
+// refuse. If both have become holders since `before`, the more urgent did so first.
+spec fn Roster.has_not_overtaken(self, before: Roster<Kind>, activity: Activity<Kind>) -> Bool {
+  every urgent, place in @places {
+    if before.places.get(urgent) is not some(:holding(_))
+        and urgent.urgency > activity.urgency
+        and before.rules.effect(urgent.kind, activity.kind) is :wait | :refuse {
+      match place {
+        :queued => @places.get(activity) is some(:queued)
+        :holding(first) => if @places.get(activity) is some(:holding(turn)) { first < turn }
+      }
+    }
+  }
+}
+
+spec fn Roster.lets_none_overtake(self, before: Roster<Kind>) -> Bool {
+  every activity, place in before.places {
+    if place is :queued { @has_not_overtaken(before, activity) }
+  }
+}
+
 // Whether a waiting activity would dim, suspend or end this one, if its turn came.
 pub spec fn Arbiter.is_threatened(self, activity: Activity<Kind>) -> Bool {
   any other, place in @roster.places {
@@ -221,7 +244,8 @@ pub spec fn Arbiter.is_held_back_only_by(
   }
 }
 
-// Whether an activity has left the queue since `before`, and its cell is to end this other one.
+// Whether an activity has left the queue since `before`, and its cell is to end this other one,
+// which is no more urgent.
 spec fn Roster.was_ended_by(
   self,
   before: Roster<Kind>,
@@ -232,6 +256,7 @@ spec fn Roster.was_ended_by(
     and before.places.get(ender) is some(:queued)
     and @places.get(ender) is not some(:queued)
     and before.rules.effect(ender.kind, gone.kind) == :end
+    and gone.urgency <= ender.urgency
 }
 
 spec fn Roster.ends_only_with_cause(self, before: Roster<Kind>) -> Bool {

@@ -175,3 +175,27 @@ proof fn an_admission_keeps_the_counts<Kind: Key + Copy + Owned>(
 
   claim now.agrees_with(cleared, holders + [admitted], queue)
 }
+
+proof fn an_admission_overtakes_nobody<Kind: Key + Copy + Owned>(
+  start: Roster<Kind>,
+  before: Roster<Kind>,
+  now: Roster<Kind>,
+  admitted: Activity<Kind>,
+) {
+  require identical(start.rules, before.rules) and before.lets_none_overtake(start)
+  require every other, place in before.places {
+    match place {
+      :queued => not before.rules.goes_before(other, admitted)
+        and (other == admitted or now.places.get(other) is some(:queued))
+      :holding(turn) => turn < now.last_turn
+    }
+  }
+
+  require before.places.get(admitted) is some(:queued)
+    and now.places.get(admitted) == :holding(now.last_turn)
+  require every other, place in now.places {
+    other == admitted or before.places.get(other) == place
+  }
+
+  claim now.lets_none_overtake(start)
+}
