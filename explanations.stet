@@ -20,8 +20,13 @@ pub fn Arbiter.explain(self, activity: Activity<Kind>) -> Explanation<Kind> {
   }
 
   claim is_oldest_first(result.restraints.map(restraint => restraint.by))
+  claim result.restraints.is_empty() == (result.state is :full | :ended)
 
-  Explanation { activity, state: @state(activity), restraints: @roster.restraints_on(activity) }
+  state = @state(activity)
+  restraints = @roster.restraints_on(activity)
+  proof whatever_is_queued_is_restrained(@roster, activity)
+  proof none_listed_means_unrestrained(@roster, activity, restraints)
+  Explanation { activity, state, restraints }
 }
 
 fn Roster.restraints_on(self, activity: Activity<Kind>) -> List<Restraint<Kind>> {

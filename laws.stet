@@ -67,20 +67,6 @@ pub proof fn whatever_is_held_back_has_a_reason<Kind: Key + Copy + Owned>(
         arbiter.state(restraint.by) is :full | :dimmed | :suspended
       }
   }
-
-  spec roster = arbiter.roster
-  whatever_is_queued_is_restrained(roster, activity)
-  if explanation.restraints.first() is some(first) {
-    prove roster.restrains(first.by, activity, first.how)
-    prove roster.has_restraint(activity, first.how)
-  } else {
-    prove every other, _ in roster.places {
-      every how: How {
-        not explanation.restraints.has(Restraint { by: other, how })
-          and not roster.restrains(other, activity, how)
-      }
-    }
-  }
 }
 
 pub proof fn nothing_is_suspended_by_a_less_urgent_activity<Kind: Key + Copy + Owned>(

@@ -199,3 +199,28 @@ proof fn an_admission_overtakes_nobody<Kind: Key + Copy + Owned>(
 
   claim now.lets_none_overtake(start)
 }
+
+proof fn none_listed_means_unrestrained<Kind: Key + Copy + Owned>(
+  roster: Roster<Kind>,
+  activity: Activity<Kind>,
+  restraints: [Restraint<Kind>],
+) {
+  require every it: Restraint<Kind> {
+    restraints.has(it) == roster.restrains(it.by, activity, it.how)
+  }
+
+  claim if restraints.first() is some(first) {
+    roster.restrains(first.by, activity, first.how) and roster.has_restraint(activity, first.how)
+  } else {
+    every how: How { not roster.has_restraint(activity, how) }
+  }
+
+  if restraints.is_empty() {
+    prove every other, _ in roster.places {
+      every how: How {
+        not restraints.has(Restraint { by: other, how })
+          and not roster.restrains(other, activity, how)
+      }
+    }
+  }
+}

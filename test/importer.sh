@@ -32,7 +32,7 @@ fn start(edit arbiter: Arbiter<Kind>, kind: Kind) -> Begun<Kind> {
     }
   }
 
-  arbiter.begin(kind)
+  arbiter.begin(kind, urgency: 1, deadline: 5)
 }
 
 fn stop(edit arbiter: Arbiter<Kind>, activity: Activity<Kind>) -> List<Change<Kind>> {
@@ -41,6 +41,13 @@ fn stop(edit arbiter: Arbiter<Kind>, activity: Activity<Kind>) -> List<Change<Ki
   claim every change in result { change.to == arbiter.state(change.activity) }
 
   arbiter.end(activity)
+}
+
+fn tick(edit arbiter: Arbiter<Kind>, now: Int) -> List<Change<Kind>> {
+  claim every change in result { change.to == arbiter.state(change.activity) }
+  claim if arbiter.next_deadline() is some(next) { next > now }
+
+  arbiter.tell_time(now)
 }
 
 fn is_listed(arbiter: Arbiter<Kind>, activity: Activity<Kind>) -> Bool {
@@ -59,7 +66,7 @@ fn main() {
   var arbiter = Arbiter<Kind>.new(effect)
   activity = start(edit arbiter, $2).activity
   Console.print("{is_listed(arbiter, activity)} {is_free(arbiter, activity)}")
-  Console.print("{stop(edit arbiter, activity)}")
+  Console.print("{tick(edit arbiter, 5)} {stop(edit arbiter, activity)}")
 }
 END
   stet prove --thorough
