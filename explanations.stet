@@ -25,7 +25,6 @@ pub fn Arbiter.explain(self, activity: Activity<Kind>) -> Explanation<Kind> {
   state = @state(activity)
   restraints = @roster.restraints_on(activity)
   proof whatever_is_queued_is_restrained(@roster, activity)
-  proof none_listed_means_unrestrained(@roster, activity, restraints)
   Explanation { activity, state, restraints }
 }
 

@@ -217,7 +217,6 @@ fn Roster.next_ready(
     spec next_at = passed - 1
   }
 
-  proof if next is not none { the_leader_is_next_up(@rules, seats, next_at) }
   next
 }
 

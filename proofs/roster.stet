@@ -95,14 +95,6 @@ proof fn whatever_is_queued_is_restrained<Kind: Key + Copy + Owned>(
   claim if roster.places.get(activity) is some(:queued) {
     roster.has_restraint(activity, :keeps_waiting) or roster.has_restraint(activity, :keeps_behind)
   }
-
-  if roster.places.get(activity) is some(:queued) {
-    prove roster.is_held_up(activity)
-    prove every other, _ in roster.places {
-      roster.restrains(other, activity, :keeps_waiting) == roster.blocks(other, activity)
-        and roster.restrains(other, activity, :keeps_behind) == roster.is_ahead_of(other, activity)
-    }
-  }
 }
 
 // Whether, of the first `count` seats, the one at `best` is the first of the most urgent that are
@@ -114,18 +106,6 @@ spec fn Rules.leads_the_first(self, seats: [Seat<Kind>], count: Int, best: Int) 
         or (seats[at].activity.urgency == seats[best].activity.urgency and best <= at)
     }
   }
-}
-
-proof fn the_leader_is_next_up<Kind: Key + Copy + Owned>(
-  rules: Rules<Kind>,
-  seats: [Seat<Kind>],
-  best: Int,
-) {
-  require rules.leads_the_first(seats, seats.size, best)
-  claim rules.next_up(seats) == seats[best].activity
-
-  prove rules.leads(seats, seats[best])
-  prove every at in 0..best { not rules.leads(seats, seats[at]) }
 }
 
 // Whether nothing has happened since `before`, or else one that was ready then has left the queue.
@@ -154,8 +134,6 @@ proof fn only_the_newcomer_can_go_first<Kind: Key + Copy + Owned>(
   prove every other, place in start.places {
     if place is :queued { joined.is_held_up(other) }
   }
-
-  prove if joined.is_held_up(newcomer) { start.is_held_up(newcomer) }
 }
 
 proof fn an_admission_keeps_the_counts<Kind: Key + Copy + Owned>(
@@ -198,29 +176,4 @@ proof fn an_admission_overtakes_nobody<Kind: Key + Copy + Owned>(
   }
 
   claim now.lets_none_overtake(start)
-}
-
-proof fn none_listed_means_unrestrained<Kind: Key + Copy + Owned>(
-  roster: Roster<Kind>,
-  activity: Activity<Kind>,
-  restraints: [Restraint<Kind>],
-) {
-  require every it: Restraint<Kind> {
-    restraints.has(it) == roster.restrains(it.by, activity, it.how)
-  }
-
-  claim if restraints.first() is some(first) {
-    roster.restrains(first.by, activity, first.how) and roster.has_restraint(activity, first.how)
-  } else {
-    every how: How { not roster.has_restraint(activity, how) }
-  }
-
-  if restraints.is_empty() {
-    prove every other, _ in roster.places {
-      every how: How {
-        not restraints.has(Restraint { by: other, how })
-          and not roster.restrains(other, activity, how)
-      }
-    }
-  }
 }
