@@ -310,5 +310,5 @@ pub fn Arbiter.states(self) -> Map<Activity<Kind>, State> {
   claim is_oldest_first(result.keys())
 
   // An importer's proofs don't get past a `for` loop here (test/importer.sh).
-  Map.of(@roster.places.keys(), activity => (activity, @state(activity)))
+  Map.of(@roster.places.entry_list(), it => (it.key, @roster.state_in(it.key, it.value)))
 }

@@ -105,7 +105,13 @@ fn Roster.would_hold_up(self, activity: Activity<Kind>) -> Bool {
 fn Roster.state(self, activity: Activity<Kind>) -> State {
   claim result == @due_state(activity)
 
-  place = @places.get(activity) else return :ended
+  @state_in(activity, @places.get(activity) else return :ended)
+}
+
+fn Roster.state_in(self, activity: Activity<Kind>, place: Place) -> State {
+  proved require @places.get(activity) == place
+  claim result == @due_state(activity)
+
   if place is :queued { return :waiting }
   if @is_restrained(activity, place, :suspends) { return :suspended }
   if @is_restrained(activity, place, :dims) { :dimmed } else { :full }
