@@ -1,5 +1,5 @@
 # interrupts
-Who may interrupt whom, when music, directions and calls compete for a speaker, or dialogs and banners for a screen. You give it a table of what each newcomer does about each current holder. As activities begin and end, it returns the state changes to carry out, and it can say why anything is dimmed, suspended or waiting. It only decides, and uses no clock, sound or screen itself.
+Who may interrupt whom, when music, directions and calls compete for a speaker, or dialogs and banners for a screen. You give it a table of what each newcomer does about each current holder. As activities begin and end, it returns the state changes to carry out, and it can say why anything is dimmed, suspended or waiting. Urgent activities can go first, and stale ones can lapse. It only decides, and uses no clock, sound or screen itself.
 
 Add it to a Stet program with `stet add PATH/TO/THIS/FOLDER local/interrupts`.
 
@@ -40,7 +40,7 @@ fn main() {
 }
 ```
 
-A real program puts each `change.activity` in the state `change.to`, in the order given, for every `begin` and `end`. An activity can be a Map's key, to find its player or its window. demo/main.stet is a longer example.
+A real program puts each `change.activity` in the state `change.to`, in the order given, for every `begin`, `end` and `tell_time`. An activity can be a Map's key, to find its player or its window. But two arbiters' activities can't be keys of one Map, since one speaker's `music #1` can equal another's, so keep a Map for each arbiter. demo/main.stet is a longer example.
 
 ## The table
 | Effect | What happens |
@@ -53,47 +53,105 @@ A real program puts each `change.activity` in the state `change.to`, in the orde
 | `:wait` | The newcomer waits until the holder has gone, and affects nobody until then. |
 | `:refuse` | The newcomer is refused, whatever its cells for other holders say. |
 
-A holder is an activity that's at full strength, dimmed or suspended. Suspension outranks dimming. Waiting activities take their turns oldest first, passing over any that still has to wait. NOTES.md has the finer rules.
+A holder is an activity that's at full strength, dimmed or suspended. Suspension outranks dimming. Waiting activities take their turns most urgent first, then oldest first, passing over any that still has to wait. NOTES.md has the finer rules.
 
 A kind can be of any type that can be a Map's key, such as Text or `dialog(priority)`. The table is any named function of two kinds, so one that you've loaded from a file can be passed as `look_up(_, _, cells)`. tests/kinds.tests shows both.
+
+## Urgency and deadlines
+An activity can begin with an `urgency`, which is any Int and 0 if you don't give one, and with a `deadline`, after which it's no longer worth waiting for.
+
+```stet
+import local/interrupts { Arbiter, Change, Effect }
+
+type Sound = speech | call
+
+table effect(newcomer: Sound, holder: Sound) -> Effect {
+  :speech | _       => :wait
+  :call   | :speech => :end
+  :call   | :call   => :refuse
+}
+
+fn carry_out(changes: [Change<Sound>]) {
+  for change in changes { Console.print("{change}") }
+}
+
+fn main() {
+  var speaker = Arbiter<Sound>.new(effect)
+  carry_out(speaker.tell_time(100))
+  call = speaker.begin(:call)
+  turn_left = speaker.begin(:speech, deadline: 110)
+  traffic = speaker.begin(:speech)
+  warning = speaker.begin(:speech, urgency: 5)
+  for begun in [call, turn_left, traffic, warning] { carry_out(begun.changes) }
+  // call #1: new -> full
+  // speech #2: new -> waiting
+  // speech #3: new -> waiting
+  // speech #4: new -> waiting
+
+  Console.print("{speaker.explain(traffic.activity)}")
+  // speech #3 is waiting for call #1, and behind speech #4
+
+  if speaker.next_deadline() is some(time) { Console.print("set the timer for {time}") }
+  // set the timer for 110
+
+  carry_out(speaker.tell_time(110))
+  // speech #2: waiting -> ended
+
+  carry_out(speaker.tell_time(130))
+  carry_out(speaker.end(call.activity))
+  // call #1: full -> ended
+  // speech #4: waiting -> full
+}
+```
+
+**Tell the time before you begin or end anything,** and carry out the changes. The arbiter knows only the latest time that it was told, so otherwise it could start something that's already stale. After each call, set one timer for `next_deadline()`, and tell the time when that fires.
+
+- An activity waits for a more urgent holder that its cell would suspend or end. It can still dim one. Urgency never gets anything past a `:wait` or a `:refuse`.
+- An activity waits *behind* each more urgent waiting activity whose cell for it says `:wait` or `:refuse`, for as long as that one waits. So new toasts can't keep a more urgent dialog waiting.
+- A deadline has come once the time is at or past it. It only limits waiting, and never ends a holder, even a suspended one.
+- A newcomer whose deadline has already come starts if it needn't wait, and otherwise goes from new to ended.
 
 ## The calls
 | Call | What it does |
 |-|-|
 | `Arbiter<Kind>.new(effect, exclusive: pairs)` | Makes an arbiter for one speaker or screen. It fails with `Conflict` if the table lets the kinds of a pair share or dim each other. Pair a kind with itself to have only one active at a time. |
-| `begin(kind)` | Returns the new `activity` and the `changes`, or fails with `Refused`, which names the holders that refused it. |
+| `begin(kind, urgency: 0, deadline: none)` | Returns the new `activity` and the `changes`, or fails with `Refused`, which names the holders that refused it. |
 | `end(activity)` | Ends it, even if it's waiting, and returns the changes. There are none if it had already ended. |
+| `tell_time(now)` | Ends all the waiting activities whose deadlines have come, lets any that this sets free take their turns, and returns the changes. The time is an Int in a unit of your choice. It starts at 0, and an earlier time changes nothing. |
+| `next_deadline()` | Returns the earliest deadline among waiting activities, or none. |
 | `state(activity)` | Returns `:full`, `:dimmed`, `:suspended`, `:waiting` or `:ended`. |
 | `states()` | Returns the state of each activity that hasn't ended, oldest first. |
-| `explain(activity)` | Returns its `state` and its `restraints`, each with `by` and `how`. It prints as a sentence. |
+| `explain(activity)` | Returns its `state` and its `restraints`, each with `by` and `how`. That's `:dims`, `:suspends` or `:keeps_waiting` for a holder, and `:keeps_behind` for a waiting activity that it's behind. It prints as a sentence. |
 
-The changes include the activity's own. Each activity has at most one, and those that make room come first. Use an activity only with the arbiter that began it, since another can't tell it from one of its own.
+The changes include the activity's own. Each activity has at most one, and those that make room come first. Use an activity only with the arbiter that began it, since another may take it for one of its own. You can copy an arbiter, but the copy goes on to use the same numbers, so after going back to one, a late `end` can stop a new activity.
 
-The time for a `begin` or an `end` grows with the square of the number of current activities. In bench/main.stet the average is about 10 µs with up to 100 at once, under 1 ms with 1,000, and 5 ms with 3,000. One call that releases half of a queue takes about 4 ms with 1,000, and 30 ms with 3,000.
+The time for a call grows at most with the square of the number of current activities, even if all their kinds and urgencies differ. In bench/main.stet the average is about 10 µs with up to 100 at once, under 1 ms with 1,000, and 5 ms with 3,000. One call that releases half of a queue takes about 6 ms with 1,000, and 60 ms with 3,000. One in which half lapse and set free the rest takes about 2 ms and 20 ms.
 
 ## What's proved
 These hold for every table whose function doesn't panic or loop, and after any sequence of calls. `stet prove --list-claims` prints the claims themselves.
 
 - **Refusal.** A newcomer is refused exactly when some holder's cell says so, and then nothing changes. The refusal names just those holders, each once, oldest first.
-- **Who is left.** `begin` puts the newcomer at the back of the queue, and `end` removes just the activity that it's given. Then the oldest activity that has nothing to wait for takes its turn, until there's none. Each one ends just the holders for which its cell is `:end`, and is the newcomer to all the rest. Nothing else is ever ended.
-- **Waiting.** An activity only waits while some holder's cell says to wait or refuse.
-- **Coming back.** A restraint lasts until one of its two activities has gone. An activity that hasn't ended is at full strength exactly when nothing restrains it. If you end all that dim or suspend a holder, in any order, it's still there and at full strength, provided that no waiting activity has a cell that would dim, suspend or end it.
+- **Who is left.** `begin` puts the newcomer in the queue, unless its deadline has come and it would have to wait. `end` removes just the activity that it's given, and `tell_time` just the waiting ones whose deadlines have come. Then the most urgent activity that needn't wait takes its turn, the oldest if several tie, until there's none. Each one ends just the holders for which its cell is `:end`, and is the newcomer to all the rest. Nothing else is ever ended.
+- **Waiting.** An activity only waits while its cell for some holder says to wait or refuse, or would suspend or end a more urgent one, or while it's behind another. When there are no holders, nothing waits.
+- **Urgency.** Nothing is suspended or ended by a less urgent activity. While an activity waits, nothing less urgent that its cell would wait for or be refused by gets a turn.
+- **Deadlines.** A waiting activity never starts, or goes on waiting, once the arbiter has been told a time at or past its deadline. Only `tell_time` moves the time, and an earlier one changes nothing. `next_deadline` is the earliest among waiting activities, and is none only if none of them has one.
+- **Coming back.** A restraint lasts until one of its two activities has gone, or until the one that the other is behind becomes a holder. An activity that hasn't ended is at full strength exactly when nothing restrains it. If you end all that dim or suspend a holder, in any order, it's still there and at full strength, provided that no waiting activity has a cell that would dim, suspend or end it.
 - **Exclusive kinds.** Two activities of exclusive kinds are never active (at full strength or dimmed) together, even partway through carrying out the changes in order. A table is rejected exactly when it would let such a pair share or dim, and the `Conflict` holds a cell that does.
 - **Numbers.** An arbiter never gives two activities the same number. One that has ended stays ended, and ending it again changes nothing.
 - **Changes.** They name just the activities whose state changed, each once, with the right states before and after. A caller that carries them all out has every activity in the state that the arbiter reports.
-- **Explanations.** `restraints` has just the holders that are restraining the activity, each once, oldest first. It's empty only at full strength or after the end.
-- **Sentences.** An explanation or a refusal prints the name of each holder that it has, and no other holder's.
-- **No hang.** Every `begin` and `end` finishes.
+- **Explanations.** `restraints` has just the holders that are restraining the activity and the waiting ones that it's behind, each once, oldest first. It's empty only at full strength or after the end.
+- **Sentences.** An explanation or a refusal prints the name of each activity that it lists, and of no other but its subject.
+- **No hang.** Every `begin`, `end` and `tell_time` finishes.
 
 ### Where the proofs stop
-- They're checked with Int as the type of kinds, and those on the calls are also checked with the demo's and the benchmark's types. The laws in laws.stet and proved.stet, which include those on exclusive kinds, are only for Int.
+- They're checked with Int as the type of kinds, and those on the calls are also checked with the benchmark's types, and with the demo's for the calls that it makes. The laws in laws.stet and proved.stet, which include those on exclusive kinds, on who may suspend whom and on waiting with no holders, are only for Int.
 - If a claim of yours relies on one of them, Stet proves it again for your kinds and your table. test/importer.sh tries that on some of each call's claims, with kinds that are plain, are text or carry a value.
 - They're about calls that return, and take it that your table and your kind's own `text` do.
 - They're about one arbiter. A copy of it goes on to use the same numbers as the original.
-- Nothing says that a waiting activity ever gets its turn, and overlapping holders can keep it waiting for ever.
+- Nothing says that a waiting activity ever gets its turn, and unless urgency or a deadline prevents it, overlapping holders can keep it waiting for ever.
 
 ## What's only tested
-How a `Change` and a `Conflict` print, and the other rules for kinds that are text, are tested by examples. The work of releasing a long queue is tested against a limit, under generated tables (tests/crowds.tests). The times above are only measured.
+How a `Change` and a `Conflict` print, and the other rules for kinds that are text, are tested by examples. The work of releasing a long queue is tested against a limit, under generated tables and urgencies (tests/crowds.tests). test/readme.sh runs the two examples on this page. The times above are only measured.
 
 The package is also compared with a plain model under generated tables (tests/model.tests), which shares nothing with the claims, in case one of those misstates a rule.
 
