@@ -1,7 +1,7 @@
 # Notes
 
 ## Open questions about the spec
-None.
+- Should a successor go ahead of a more urgent waiting activity whose cell for it says wait or refuse? The ticket on replacing says that it goes "ahead of the queue" if no holder stops it, but rule 10 below forbids that turn, and the ticket doesn't name that rule. So today the successor waits behind that activity, and an urgent warning does come between the two halves of a less urgent announcement.
 
 ## Rules that must always hold
 1. A refused newcomer changes nothing for anyone else.
@@ -10,13 +10,15 @@ None.
 4. Nothing waits once all that it was waiting for has gone, and all that it was behind has stopped waiting.
 5. If I carry out the changes that I'm given, every activity is in the state that the package says it's in.
 6. An explanation names everything that's restraining an activity, including those that it's behind, and nothing else. So does the sentence that it prints as.
-7. An activity only ends if I end it, if one that takes its turn has an `end` cell for it, or if it has to wait and its deadline has come.
+7. An activity only ends if I end or replace it, if one that takes its turn has an `end` cell for it, or if it has to wait and its deadline has come.
 8. An arbiter uses no number twice, and what has ended stays ended. So a late `end` does nothing.
 9. Nothing is suspended or ended by a less urgent activity.
 10. While an activity waits, nothing less urgent that its cell would wait for or be refused by gets a turn.
 11. A waiting activity never starts, or goes on waiting, once its deadline has come.
 12. Waiting activities never block each other in a circle: when there are no holders, nothing waits.
 13. A call's time grows at most with the square of the number of current activities, even if all their kinds and urgencies differ.
+14. Nothing flickers: an activity that's in the same state before and after a replacement gets no change.
+15. A replacement is all or nothing: either the old activity has ended and the successor has a number, or nothing has changed.
 
 ## Other rules
 ### The table
@@ -39,6 +41,13 @@ None.
 - A deadline has come once the time is at or past it. Telling the time ends all waiting activities whose deadlines have come, together, and only then do any that this sets free take their turns.
 - A deadline never ends a holder, even a suspended one, and the next deadline is the earliest among waiting activities alone.
 - A newcomer whose deadline has already come starts if it needn't wait. Otherwise it gets a number, goes from new to ended, and affects nobody. A refusal comes before either.
+
+### Replacing
+- The old activity ends, in whatever state it is, and however urgent. If it had already ended, the call is just a beginning.
+- The successor gets the next number, and inherits no urgency, deadline, restraint or place in the queue.
+- It's a newcomer to the activities that are left, so the old one can't refuse it or keep it waiting. If no holder stops it and it's behind nothing, it takes its turn straight away, ahead of the queue. Then waiting activities take their turns as usual.
+- A successor that can't take its turn straight away joins the queue, or goes from new to ended if its deadline has come, even if the turns that follow in that call would have set it free. The old activity still ends.
+- If another holder refuses the successor, the call fails as beginning does, and the old activity goes on. The refusal never names the old activity.
 
 ### Numbers and changes
 - A refused newcomer doesn't use up a number.
