@@ -182,8 +182,16 @@ pub fn Arbiter.begin(edit self, kind: Kind, urgency: Int = 0, deadline: Int? = n
   activity = Activity { kind, number: @last_number, urgency, deadline }
   lapses = activity.is_stale(@now) and @roster.would_hold_up(activity)
   if not lapses { @roster.add(activity) }
+  @announce(activity, before)
+}
 
-  // It may have lapsed, or already have been ended by a waiting activity that it set free.
+// Returns a newcomer, and the changes from the states `before` it began.
+fn Arbiter.announce(
+  self,
+  activity: Activity<Kind>,
+  before: Map<Activity<Kind>, State>,
+) -> Begun<Kind> {
+  // It may have lapsed, or already have been ended by a waiting activity that the call set free.
   var after = @states()
   if not after.has(activity) { after[activity] = :ended }
   Begun { activity, changes: changes_between(before, after) }
@@ -233,6 +241,26 @@ pub fn Arbiter.end(edit self, activity: Activity<Kind>) -> List<Change<Kind>> {
   before = @states()
   @roster.remove(activity)
   changes_between(before, @states())
+}
+
+// Ends an activity and begins its successor, which takes its turn ahead of the queue unless a
+// holder stops it or it's behind a more urgent activity. If another holder refuses it, this fails
+// and nothing changes. If the activity had already ended, this is just a beginning.
+pub fn Arbiter.replace(
+  edit self,
+  activity: Activity<Kind>,
+  kind: Kind,
+  urgency: Int = 0,
+  deadline: Int? = none,
+) -> Begun<Kind> fails Refused<Kind> {
+  refusers = @roster.refusers(kind).filter(holder => holder != activity)
+  if not refusers.is_empty() { fail Refused { kind, by: refusers } }
+
+  before = @states()
+  @last_number += 1
+  successor = Activity { kind, number: @last_number, urgency, deadline }
+  @roster.replace(activity, successor, @now)
+  @announce(successor, before)
 }
 
 // Tells the arbiter the time, in any unit, and returns the changes to carry out in order. All the

@@ -71,6 +71,27 @@ fn Roster.remove(edit self, activity: Activity<Kind>) {
   proof an_ender_was_queued_all_along(old self, left, self, activity)
 }
 
+// The queue isn't served until the successor has had its chance, so nothing starts in between.
+fn Roster.replace(edit self, activity: Activity<Kind>, successor: Activity<Kind>, now: Int) {
+  proved require @is_sound()
+  proved require every other, _ in @places { other.number < successor.number }
+
+  @places.retain((other, _) => other != activity)
+  @offer_turn(successor, now)
+  @admit_all_ready()
+}
+
+// Gives a successor the next turn if it needn't wait. Otherwise it joins the queue, or lapses.
+fn Roster.offer_turn(edit self, successor: Activity<Kind>, now: Int) {
+  proved require @is_sound()
+  proved require every other, _ in @places { other.number < successor.number }
+
+  must_wait = @would_hold_up(successor)
+  if must_wait and successor.is_stale(now) { return }
+  @places[successor] = :queued
+  if not must_wait { @admit(successor) }
+}
+
 // They all leave before any other takes its turn, so none of them can start by being set free.
 fn Roster.remove_stale(edit self, now: Int) {
   proved require @is_sound()

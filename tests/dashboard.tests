@@ -1,4 +1,4 @@
-// The table that the tests of urgency and deadlines share.
+// The table that the tests of urgency, deadlines and replacing share.
 
 import interrupts { Arbiter, Change, Effect }
 
