@@ -19,6 +19,18 @@ fn end_in_square_time<Kind: Key + Copy + Owned>(
   })
 }
 
+// Returns how many changes a `replace` makes.
+fn replace_in_square_time<Kind: Key + Copy + Owned>(
+  arbiter: Arbiter<Kind>,
+  activity: Activity<Kind>,
+  kind: Kind,
+) -> Int {
+  tasks.isolated(limits: square_time(arbiter.states().size), () => {
+    var own = copy arbiter
+    own.replace(activity, kind).changes.size
+  })
+}
+
 type Window = lock | modal | dialog(Int) | banner(Int)
 
 fn on_screen(newcomer: Window, holder: Window) -> Effect {
@@ -39,6 +51,7 @@ test "many banners are released quickly, past as many dialogs that go on waiting
   for id in 0..300 { _ = screen.begin(:banner(id)) }
   _ = screen.begin(:modal)
   expect end_in_square_time(screen, lock) == 301
+  expect replace_in_square_time(screen, lock, :modal) == 302
 }
 
 test "banners are released quickly, past others that are behind the newest dialog" {
@@ -49,6 +62,7 @@ test "banners are released quickly, past others that are behind the newest dialo
   for id in 300..600 { _ = screen.begin(:banner(id), urgency: id) }
   _ = screen.begin(:dialog(0))
   expect end_in_square_time(screen, lock) == 301
+  expect replace_in_square_time(screen, lock, :modal) == 302
 }
 
 test "many dialogs lapse quickly, and release as many banners that were behind them" {
@@ -93,4 +107,5 @@ test "a long queue is released quickly under any table" (seed: u64) {
   for id, urgency in urgencies { _ = arbiter.begin(:queued(id / 200, id), urgency) }
   for id in 0..rng.below(3) { _ = arbiter.begin(:late(rng.below(3), id)) }
   expect end_in_square_time(arbiter, gate) succeeds
+  expect replace_in_square_time(arbiter, gate, :late(rng.below(3), 3)) succeeds
 }

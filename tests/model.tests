@@ -13,8 +13,13 @@ type Urgency = Int where -1 <= it <= 2
 // How far a deadline, or a time that's told, is from the latest time.
 type Delay = Int where -1 <= it <= 6
 
-// The number in `end` picks one of the activities that have begun, even if it has ended.
-type Step = begin(Kind) | begin_with(Kind, Urgency, Delay?) | end(u8) | tell_time(Delay)
+// The number in `end` and `replace` picks an activity that has begun, even if it has ended.
+type Step =
+  | begin(Kind)
+  | begin_with(Kind, Urgency, Delay?)
+  | end(u8)
+  | replace(u8, Kind, Urgency, Delay?)
+  | tell_time(Delay)
 
 fn look_up(newcomer: Int, holder: Int, cells: Cells) -> Effect { cells[newcomer][holder] }
 
@@ -176,6 +181,26 @@ fn compare(cells: Cells, steps: [Step]) {
         model.serve_queue()
         carry_out(edit seen, arbiter.end(activity), exclusive)
       }
+      :replace(pick, kind, urgency, delay) => if not seen.is_empty() {
+        activity = seen.keys()[Int(pick) % seen.size]
+        deadline = delay.map(it => model.now + it)
+        entry = Entry { number: seen.size + 1, kind, urgency, deadline }
+        var left = copy model
+        left.remove(activity.number)
+        refusers = left.holders_meeting(entry, [:refuse])
+        before = copy arbiter
+        begun = arbiter.replace(activity, kind, urgency, deadline) catch refused {
+          expect not refusers.is_empty() and refused.by.map(by => by.number) == refusers
+          expect arbiter.states() == before.states()
+          continue
+        }
+
+        expect refusers.is_empty() and begun.activity.number == entry.number
+        model = left
+        model.begin(entry)
+        carry_out(edit seen, begun.changes, exclusive)
+        expect seen.has(begun.activity)
+      }
       :tell_time(delay) => {
         now = model.now + delay
         model.tell_time(now)
@@ -242,6 +267,23 @@ test "it agrees with the model on long runs with urgencies and deadlines" (seed:
     3 | 4 => Step.begin_with(rng.below(4), rng.below(4) - 1, none)
     5 => Step.tell_time(rng.below(8) - 1)
     else => Step.end(u8(rng.below(256)))
+  })
+
+  compare(cells, steps)
+}
+
+test "it agrees with the model on long runs with replacements" (seed: u64) {
+  set_time_limit(120s)
+  var rng = random.new(seed)
+  cells = draw_cells(edit rng)
+  steps = List.filled_by(50, _ => {
+    delay: Delay? = if rng.below(2) == 0 { rng.below(8) - 1 } else { none }
+    match rng.below(10) {
+      0..=3 => Step.begin_with(rng.below(4), rng.below(4) - 1, delay)
+      4..=7 => Step.replace(u8(rng.below(256)), rng.below(4), rng.below(4) - 1, delay)
+      8 => Step.tell_time(rng.below(8) - 1)
+      else => Step.end(u8(rng.below(256)))
+    }
   })
 
   compare(cells, steps)
