@@ -191,6 +191,8 @@ fn Arbiter.announce(
   activity: Activity<Kind>,
   before: Map<Activity<Kind>, State>,
 ) -> Begun<Kind> {
+  proved require every _, state in before { state != :ended }
+
   // It may have lapsed, or already have been ended by a waiting activity that the call set free.
   var after = @states()
   if not after.has(activity) { after[activity] = :ended }
@@ -253,6 +255,72 @@ pub fn Arbiter.replace(
   urgency: Int = 0,
   deadline: Int? = none,
 ) -> Begun<Kind> fails Refused<Kind> {
+  claim terminates
+  claim @now == old @now
+
+  // It's refused exactly when the table says so for another holder.
+  claim fails == any holder, _ in old @roster.places {
+    holder != activity and (old @roster).refuses(holder, kind)
+  }
+
+  claim if fails refused {
+    refused.kind == kind and is_oldest_first(refused.by) and every holder: Activity<Kind> {
+      refused.by.has(holder) == (holder != activity and (old @roster).refuses(holder, kind))
+    }
+  }
+
+  // It's all or nothing. Only an activity of another arbiter could be taken for the successor.
+  claim if fails { identical(self, old self) }
+  claim if succeeds and (old self).has_issued(activity) { @state(activity) == :ended }
+  claim if succeeds {
+    result.activity.kind == kind
+      and result.activity.urgency == urgency
+      and result.activity.deadline == deadline
+      and result.activity.number == @last_number
+      and @last_number == old @last_number + 1
+      and any change in result.changes { change.activity == result.activity }
+  }
+
+  claim identical(@roster.rules, old @roster.rules) and @roster.keeps_restraints(old @roster)
+  claim @roster.keeps_places(old @roster) and @roster.ranks_new_holders_last(old @roster)
+  claim if succeeds {
+    @roster.seats() == (old @roster).seats_after_replace(activity, result.activity, @now)
+  }
+
+  claim if succeeds {
+    leads_between(result.changes, (old self).states(), @states()) and has_one_each(result.changes)
+  }
+
+  // Only the successor is announced as new, and nothing flickers.
+  claim if succeeds {
+    every change in result.changes {
+      (change.from is none) == (change.activity == result.activity)
+        and (change.from is none or @state(change.activity) != (old self).state(change.activity))
+    }
+  }
+
+  // Nothing overtakes a more urgent activity that would wait for it, not even the successor.
+  claim every other, place in old @roster.places {
+    if place is :queued and other != activity { @roster.has_not_overtaken(old @roster, other) }
+  }
+
+  claim if succeeds {
+    @roster.has_not_overtaken(old @roster, result.activity)
+      or (is_past_deadline(result.activity, @now)
+        and @roster.seats() == (old @roster).seats_after_end(activity))
+  }
+
+  // Nothing else is ended unless the successor, or an activity that the call set free, has a cell
+  // that says so and is at least as urgent.
+  claim every gone, _ in old @roster.places {
+    gone == activity
+      or @roster.places.has(gone)
+      or (@roster.rules.effect(kind, gone.kind) == :end and gone.urgency <= urgency)
+      or any ender, _ in old @roster.places {
+        ender != activity and @roster.was_ended_by(old @roster, gone, ender)
+      }
+  }
+
   refusers = @roster.refusers(kind).filter(holder => holder != activity)
   if not refusers.is_empty() { fail Refused { kind, by: refusers } }
 

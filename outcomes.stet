@@ -22,6 +22,15 @@ spec fn Roster.seats_after_end(self, ended: Activity<Kind>) -> [Seat<Kind>] {
   @rules.served(@seats().filter(seat => seat.activity != ended), @last_turn)
 }
 
+spec fn Roster.seats_after_replace(
+  self,
+  ended: Activity<Kind>,
+  successor: Activity<Kind>,
+  now: Int,
+) -> [Seat<Kind>] {
+  @rules.served_after(successor, @seats().filter(seat => seat.activity != ended), @last_turn, now)
+}
+
 spec fn Roster.seats_after_time(self, now: Int) -> [Seat<Kind>] {
   @rules.served(@seats_in_time(now), @last_turn)
 }
@@ -37,6 +46,24 @@ spec fn Rules.served(self, seats: [Seat<Kind>], last_turn: Int) -> [Seat<Kind>] 
 
   next = @next_up(seats) else return seats
   @served(@admitted(seats, next, last_turn + 1), last_turn + 1)
+}
+
+// The same, once a successor has taken the first turn, lapsed or joined the queue.
+spec fn Rules.served_after(
+  self,
+  successor: Activity<Kind>,
+  seats: [Seat<Kind>],
+  last_turn: Int,
+  now: Int,
+) -> [Seat<Kind>] {
+  seat = Seat { activity: successor, turn: none }
+  if @is_ready(seats, seat) {
+    @served(@admitted(seats + [seat], successor, last_turn + 1), last_turn + 1)
+  } else if is_past_deadline(successor, now) {
+    @served(seats, last_turn)
+  } else {
+    @served(seats + [seat], last_turn)
+  }
 }
 
 // Of those that are ready, the first than which none is more urgent.

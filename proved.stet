@@ -3,7 +3,11 @@
 
 import ./interrupts { Activity, Arbiter, Change, State }
 
-pub type Call = begin(Int, Int, Int?) | end(Activity<Int>) | tell_time(Int)
+pub type Call =
+  | begin(Int, Int, Int?)
+  | end(Activity<Int>)
+  | replace(Activity<Int>, Int, Int, Int?)
+  | tell_time(Int)
 
 // A holder is still there, and at full strength, once all that restrain it have ended. `others` may
 // be in any order, and have repeats and bystanders.
@@ -100,6 +104,11 @@ fn make(edit arbiter: Arbiter<Int>, call: Call) -> List<Change<Int>> {
   match call {
     :begin(kind, urgency, deadline) => arbiter.begin(kind, urgency, deadline).changes catch _ { [] }
     :end(activity) => arbiter.end(activity)
+    :replace(activity, kind, urgency, deadline) => arbiter.replace(
+      activity, kind, urgency, deadline,
+    ).changes catch _ {
+      []
+    }
     :tell_time(now) => arbiter.tell_time(now)
   }
 }

@@ -75,16 +75,62 @@ fn Roster.remove(edit self, activity: Activity<Kind>) {
 fn Roster.replace(edit self, activity: Activity<Kind>, successor: Activity<Kind>, now: Int) {
   proved require @is_sound()
   proved require every other, _ in @places { other.number < successor.number }
+  claim @is_sound() and @is_settled()
+  claim identical(@rules, old @rules)
+    and @keeps_places(old self)
+    and @ranks_new_holders_last(old self)
+  claim every other, _ in @places {
+    other == successor or (other != activity and (old @places).has(other))
+  }
+
+  claim @seats() == (old self).seats_after_replace(activity, successor, now)
+  claim not @is_overdue(successor, now)
+  claim every gone, _ in old @places {
+    gone == activity
+      or @places.has(gone)
+      or (@rules.effect(successor.kind, gone.kind) == :end and gone.urgency <= successor.urgency)
+      or any ender, _ in old @places { ender != activity and @was_ended_by(old self, gone, ender) }
+  }
+
+  claim @has_not_overtaken(old self, successor)
+    or (is_past_deadline(successor, now) and @seats() == (old self).seats_after_end(activity))
+  claim every other, place in old @places {
+    if place is :queued and other != activity { @has_not_overtaken(old self, other) }
+  }
 
   @places.retain((other, _) => other != activity)
+  prove @seats() == (old self).seats().filter(seat => seat.activity != activity)
+  spec left = self
   @offer_turn(successor, now)
+  spec offered = self
   @admit_all_ready()
+  proof a_replacement_accounts_for_what_it_ends(old self, offered, self, activity, successor)
+  proof nothing_overtakes_in_a_replacement(old self, offered, self, activity, successor)
+  prove if not left.is_held_up(successor) { @has_not_overtaken(old self, successor) }
 }
 
 // Gives a successor the next turn if it needn't wait. Otherwise it joins the queue, or lapses.
 fn Roster.offer_turn(edit self, successor: Activity<Kind>, now: Int) {
   proved require @is_sound()
   proved require every other, _ in @places { other.number < successor.number }
+  claim @is_sound() and identical(@rules, old @rules)
+  claim @rules.served(@seats(), @last_turn)
+    == @rules.served_after(successor, (old self).seats(), old @last_turn, now)
+  claim every other, place in @places { other == successor or (old @places).get(other) == place }
+  claim every other, place in old @places {
+    @places.has(other)
+      or (place is :holding(_)
+        and @rules.effect(successor.kind, other.kind) == :end
+        and other.urgency <= successor.urgency)
+  }
+
+  claim if not (old self).is_held_up(successor) {
+    @last_turn == old @last_turn + 1 and @places.get(successor) == :holding(@last_turn)
+  } else if is_past_deadline(successor, now) {
+    identical(self, old self)
+  } else {
+    @last_turn == old @last_turn and @places.get(successor) is some(:queued)
+  }
 
   must_wait = @would_hold_up(successor)
   if must_wait and successor.is_stale(now) { return }

@@ -33,9 +33,14 @@ fn release(count: Size) {
 
   _ = arbiter.begin(:stacks)
 
-  started = Clock.monotonic()
+  var other = copy arbiter
+  var started = Clock.monotonic()
   changes = arbiter.end(blocker)
   Console.print("one call with {changes.size} changes: {Clock.monotonic() - started}")
+
+  started = Clock.monotonic()
+  begun = other.replace(blocker, :shares)
+  Console.print("one replacement with {begun.changes.size} changes: {Clock.monotonic() - started}")
 }
 
 // Times the one call in which half of a queue lapses, and sets free the other half that was behind

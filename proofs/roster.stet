@@ -177,3 +177,45 @@ proof fn an_admission_overtakes_nobody<Kind: Key + Copy + Owned>(
 
   claim now.lets_none_overtake(start)
 }
+
+// `middle` is `start` once `replaced` has been removed, and its successor has been offered a turn.
+proof fn a_replacement_accounts_for_what_it_ends<Kind: Key + Copy + Owned>(
+  start: Roster<Kind>,
+  middle: Roster<Kind>,
+  now: Roster<Kind>,
+  replaced: Activity<Kind>,
+  successor: Activity<Kind>,
+) {
+  require identical(start.rules, middle.rules) and now.ends_only_with_cause(middle)
+  require every other, place in middle.places {
+    other == successor or (other != replaced and start.places.get(other) == place)
+  }
+
+  claim every gone, _ in middle.places {
+    now.places.has(gone)
+      or (start.rules.effect(successor.kind, gone.kind) == :end
+        and gone.urgency <= successor.urgency)
+      or any ender, _ in start.places { ender != replaced and now.was_ended_by(start, gone, ender) }
+  }
+}
+
+// `middle` is the same here.
+proof fn nothing_overtakes_in_a_replacement<Kind: Key + Copy + Owned>(
+  start: Roster<Kind>,
+  middle: Roster<Kind>,
+  now: Roster<Kind>,
+  replaced: Activity<Kind>,
+  successor: Activity<Kind>,
+) {
+  require identical(start.rules, middle.rules) and now.lets_none_overtake(middle)
+  require every other, place in middle.places {
+    other == successor or (other != replaced and start.places.get(other) == place)
+  }
+
+  require every other, _ in now.places { middle.places.has(other) }
+  require middle.is_sound() and now.keeps_places(middle) and now.ranks_new_holders_last(middle)
+
+  claim every other, place in middle.places {
+    if place is :queued { now.has_not_overtaken(start, other) }
+  }
+}
