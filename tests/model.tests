@@ -188,7 +188,7 @@ fn compare(cells: Cells, steps: [Step]) {
         var left = copy model
         left.remove(activity.number)
         refusers = left.holders_meeting(entry, [:refuse])
-        before = copy arbiter
+        var before = copy arbiter
         begun = arbiter.replace(activity, kind, urgency, deadline) catch refused {
           expect not refusers.is_empty() and refused.by.map(by => by.number) == refusers
           expect arbiter.states() == before.states()
@@ -196,6 +196,10 @@ fn compare(cells: Cells, steps: [Step]) {
         }
 
         expect refusers.is_empty() and begun.activity.number == entry.number
+        if model.state(activity.number) == :ended {
+          expect begun == before.begin(kind, urgency, deadline)
+        }
+
         model = left
         model.begin(entry)
         carry_out(edit seen, begun.changes, exclusive)
