@@ -43,6 +43,16 @@ fn stop(edit arbiter: Arbiter<Kind>, activity: Activity<Kind>) -> List<Change<Ki
   arbiter.end(activity)
 }
 
+fn follow(edit arbiter: Arbiter<Kind>, activity: Activity<Kind>, kind: Kind) -> Begun<Kind> {
+  claim if fails { identical(arbiter, old arbiter) } else { result.activity.kind == kind }
+  claim if succeeds and (old arbiter).has_issued(activity) { arbiter.state(activity) == :ended }
+  claim if succeeds {
+    every change in result.changes { change.to == arbiter.state(change.activity) }
+  }
+
+  arbiter.replace(activity, kind, urgency: 1, deadline: 5)
+}
+
 fn tick(edit arbiter: Arbiter<Kind>, now: Int) -> List<Change<Kind>> {
   claim every change in result { change.to == arbiter.state(change.activity) }
   claim if arbiter.next_deadline() is some(next) { next > now }
@@ -64,7 +74,8 @@ fn is_free(arbiter: Arbiter<Kind>, activity: Activity<Kind>) -> Bool {
 
 fn main() {
   var arbiter = Arbiter<Kind>.new(effect)
-  activity = start(edit arbiter, $2).activity
+  first = start(edit arbiter, $2).activity
+  activity = follow(edit arbiter, first, $2).activity
   Console.print("{is_listed(arbiter, activity)} {is_free(arbiter, activity)}")
   Console.print("{tick(edit arbiter, 5)} {stop(edit arbiter, activity)}")
 }
