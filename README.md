@@ -1,5 +1,5 @@
 # interrupts
-Who may interrupt whom, when music, directions and calls compete for a speaker, or dialogs and banners for a screen. You give it a table of what each newcomer does about each current holder. As activities begin and end, it returns the state changes to carry out, and it can say why anything is dimmed, suspended or waiting. Urgent activities can go first, and stale ones can lapse. It only decides, and uses no clock, sound or screen itself.
+Who may interrupt whom, when music, directions and calls compete for a speaker, or dialogs and banners for a screen. You give it a table of what each newcomer does about each current holder. As activities begin and end, it returns the state changes to carry out, and it can say why anything is dimmed, suspended or waiting. Urgent activities can go first, stale ones can lapse, and one can replace another without a gap. It only decides, and uses no clock, sound or screen itself.
 
 Add it to a Stet program with `stet add PATH/TO/THIS/FOLDER local/interrupts`.
 
@@ -40,7 +40,7 @@ fn main() {
 }
 ```
 
-A real program puts each `change.activity` in the state `change.to`, in the order given, for every `begin`, `end` and `tell_time`. An activity can be a Map's key, to find its player or its window. But two arbiters' activities can't be keys of one Map, since one speaker's `music #1` can equal another's, so keep a Map for each arbiter. demo/main.stet is a longer example.
+A real program puts each `change.activity` in the state `change.to`, in the order given, for every `begin`, `end`, `replace` and `tell_time`. An activity can be a Map's key, to find its player or its window. But two arbiters' activities can't be keys of one Map, since one speaker's `music #1` can equal another's, so keep a Map for each arbiter. demo/main.stet is a longer example.
 
 ## The table
 | Effect | What happens |
@@ -104,12 +104,55 @@ fn main() {
 }
 ```
 
-**Tell the time before you begin or end anything,** and carry out the changes. The arbiter knows only the latest time that it was told, so otherwise it could start something that's already stale. After each call, set one timer for `next_deadline()`, and tell the time when that fires.
+**Tell the time before you begin, end or replace anything,** and carry out the changes. The arbiter knows only the latest time that it was told, so otherwise it could start something that's already stale. After each call, set one timer for `next_deadline()`, and tell the time when that fires.
 
 - An activity waits for a more urgent holder that its cell would suspend or end. It can still dim one. Urgency never gets anything past a `:wait` or a `:refuse`.
 - An activity waits *behind* each more urgent waiting activity whose cell for it says `:wait` or `:refuse`, for as long as that one waits. So new toasts can't keep a more urgent dialog waiting.
 - A deadline has come once the time is at or past it. It only limits waiting, and never ends a holder, even a suspended one.
 - A newcomer whose deadline has already come starts if it needn't wait, and otherwise goes from new to ended.
+
+## Replacing an activity
+If you end one call and then begin another, the music comes back in between, and waiting speech starts only to be cut off. `replace` does both at once.
+
+```stet
+import local/interrupts { Arbiter, Effect }
+
+type Sound = music | speech | call
+
+table effect(newcomer: Sound, holder: Sound) -> Effect {
+  :speech | :music  => :dim
+  :call   | :music  => :suspend
+  :call   | :speech => :end
+  :call   | :call   => :refuse
+  _       | _       => :wait
+}
+
+fn main() {
+  var speaker = Arbiter<Sound>.new(effect, exclusive: [(:call, :music)])
+  music = speaker.begin(:music).activity
+  first_call = speaker.begin(:call).activity
+  turn_left = speaker.begin(:speech).activity
+
+  second_call = speaker.replace(first_call, :call)
+  for change in second_call.changes { Console.print("{change}") }
+  // call #2: full -> ended
+  // call #4: new -> full
+
+  for activity in [music, turn_left] { Console.print("{speaker.explain(activity)}") }
+  // music #1 is suspended by call #4
+  // speech #3 is waiting for call #4
+
+  for change in speaker.end(second_call.activity) { Console.print("{change}") }
+  // call #4: full -> ended
+  // music #1: suspended -> dimmed
+  // speech #3: waiting -> full
+}
+```
+
+- The successor gets the next number, and inherits no urgency, deadline, restraint or place in the queue.
+- The old activity can't refuse it or keep it waiting. If no other holder stops it, it takes its turn straight away, ahead of the queue, and then waiting activities take theirs.
+- **But it still waits behind a more urgent waiting activity** whose cell for it says `:wait` or `:refuse`. So an urgent warning can come between the halves of an announcement, unless you make the second half at least as urgent.
+- A successor that can't take its turn straight away joins the queue, or goes from new to ended if its deadline has come. The old activity still ends.
 
 ## The calls
 | Call | What it does |
@@ -117,6 +160,7 @@ fn main() {
 | `Arbiter<Kind>.new(effect, exclusive: pairs)` | Makes an arbiter for one speaker or screen. It fails with `Conflict` if the table lets the kinds of a pair share or dim each other. Pair a kind with itself to have only one active at a time. |
 | `begin(kind, urgency: 0, deadline: none)` | Returns the new `activity` and the `changes`, or fails with `Refused`, which names the holders that refused it. |
 | `end(activity)` | Ends it, even if it's waiting, and returns the changes. There are none if it had already ended. |
+| `replace(activity, kind, urgency: 0, deadline: none)` | Ends it, even if it's waiting, and begins a successor. Returns the new `activity` and one list of `changes`. If another holder refuses the successor, it fails with `Refused` and the old activity goes on. If that had already ended, this is just `begin`. |
 | `tell_time(now)` | Ends all the waiting activities whose deadlines have come, lets any that this sets free take their turns, and returns the changes. The time is an Int in a unit of your choice. It starts at 0, and an earlier time changes nothing. |
 | `next_deadline()` | Returns the earliest deadline among waiting activities, or none. |
 | `state(activity)` | Returns `:full`, `:dimmed`, `:suspended`, `:waiting` or `:ended`. |
@@ -125,15 +169,16 @@ fn main() {
 
 The changes include the activity's own. Each activity has at most one, and those that make room come first. Use an activity only with the arbiter that began it, since another may take it for one of its own. You can copy an arbiter, but the copy goes on to use the same numbers, so after going back to one, a late `end` can stop a new activity.
 
-The time for a call grows at most with the square of the number of current activities, even if all their kinds and urgencies differ. In bench/main.stet the average is about 10 µs with up to 100 at once, under 1 ms with 1,000, and 5 ms with 3,000. One call that releases half of a queue takes about 6 ms with 1,000, and 60 ms with 3,000. One in which half lapse and set free the rest takes about 2 ms and 20 ms.
+The time for a call grows at most with the square of the number of current activities, even if all their kinds and urgencies differ. In bench/main.stet the average is about 10 µs with up to 100 at once, under 1 ms with 1,000, and 5 ms with 3,000. One `end` or `replace` that releases half of a queue takes about 6 ms with 1,000, and 60 ms with 3,000. One in which half lapse and set free the rest takes about 2 ms and 20 ms.
 
 ## What's proved
 These hold for every table whose function doesn't panic or loop, and after any sequence of calls. `stet prove --list-claims` prints the claims themselves.
 
-- **Refusal.** A newcomer is refused exactly when some holder's cell says so, and then nothing changes. The refusal names just those holders, each once, oldest first.
-- **Who is left.** `begin` puts the newcomer in the queue, unless its deadline has come and it would have to wait. `end` removes just the activity that it's given, and `tell_time` just the waiting ones whose deadlines have come. Then the most urgent activity that needn't wait takes its turn, the oldest if several tie, until there's none. Each one ends just the holders for which its cell is `:end`, and is the newcomer to all the rest. Nothing else is ever ended.
+- **Refusal.** A newcomer is refused exactly when some holder's cell says so, and then nothing changes. The refusal names just those holders, each once, oldest first. An activity that's being replaced doesn't count.
+- **Who is left.** `begin` puts the newcomer in the queue, unless its deadline has come and it would have to wait. `end` removes just the activity that it's given, and `tell_time` just the waiting ones whose deadlines have come. `replace` removes just the activity that it's given, and the successor takes the first turn if it needn't wait for or behind any that are left. Otherwise the successor joins the queue, unless its deadline has come. Then the most urgent activity that needn't wait takes its turn, the oldest if several tie, until there's none. Each one ends just the holders for which its cell is `:end`, and is the newcomer to all the rest. Nothing else is ever ended.
+- **Replacing.** It's all or nothing: either the old activity has ended and the successor has the next number, or nothing has changed. Nothing flickers: an activity that's in the same state before and after gets no change.
 - **Waiting.** An activity only waits while its cell for some holder says to wait or refuse, or would suspend or end a more urgent one, or while it's behind another. When there are no holders, nothing waits.
-- **Urgency.** Nothing is suspended or ended by a less urgent activity. While an activity waits, nothing less urgent that its cell would wait for or be refused by gets a turn.
+- **Urgency.** Nothing is suspended or ended by a less urgent activity, though you can replace it with one. While an activity waits, nothing less urgent that its cell would wait for or be refused by gets a turn.
 - **Deadlines.** A waiting activity never starts, or goes on waiting, once the arbiter has been told a time at or past its deadline. Only `tell_time` moves the time, and an earlier one changes nothing. `next_deadline` is the earliest among waiting activities, and is none only if none of them has one.
 - **Coming back.** A restraint lasts until one of its two activities has gone, or until the one that the other is behind becomes a holder. An activity that hasn't ended is at full strength exactly when nothing restrains it. If you end all that dim or suspend a holder, in any order, it's still there and at full strength, provided that no waiting activity has a cell that would dim, suspend or end it.
 - **Exclusive kinds.** Two activities of exclusive kinds are never active (at full strength or dimmed) together, even partway through carrying out the changes in order. A table is rejected exactly when it would let such a pair share or dim, and the `Conflict` holds a cell that does.
@@ -141,7 +186,7 @@ These hold for every table whose function doesn't panic or loop, and after any s
 - **Changes.** They name just the activities whose state changed, each once, with the right states before and after. A caller that carries them all out has every activity in the state that the arbiter reports.
 - **Explanations.** `restraints` has just the holders that are restraining the activity and the waiting ones that it's behind, each once, oldest first. It's empty only at full strength or after the end.
 - **Sentences.** An explanation or a refusal prints the name of each activity that it lists, and of no other but its subject.
-- **No hang.** Every `begin`, `end` and `tell_time` finishes.
+- **No hang.** Every `begin`, `end`, `replace` and `tell_time` finishes.
 
 ### Where the proofs stop
 - They're checked with Int as the type of kinds, and those on the calls are also checked with the benchmark's types, and with the demo's for the calls that it makes. The laws in laws.stet and proved.stet, which include those on exclusive kinds, on who may suspend whom and on waiting with no holders, are only for Int.
@@ -151,9 +196,9 @@ These hold for every table whose function doesn't panic or loop, and after any s
 - Nothing says that a waiting activity ever gets its turn, and unless urgency or a deadline prevents it, overlapping holders can keep it waiting for ever.
 
 ## What's only tested
-How a `Change` and a `Conflict` print, and the other rules for kinds that are text, are tested by examples. The work of releasing a long queue is tested against a limit, under generated tables and urgencies (tests/crowds.tests). test/readme.sh runs the two examples on this page. The times above are only measured.
+How a `Change` and a `Conflict` print, and the other rules for kinds that are text, are tested by examples. The work of releasing a long queue is tested against a limit, under generated tables and urgencies (tests/crowds.tests). test/readme.sh runs the three examples on this page. The times above are only measured.
 
-The package is also compared with a plain model under generated tables (tests/model.tests), which shares nothing with the claims, in case one of those misstates a rule.
+The package is also compared with a plain model under generated tables (tests/model.tests), which shares nothing with the claims, in case one of those misstates a rule. The same runs test that replacing an activity that has ended returns just what `begin` would.
 
 ## What's checked at run time
 Overflow of the two counters, which takes 2^63 activities. Every other guard is proved. So your program can say `must only panic explicitly`, but not `must not panic`.
