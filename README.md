@@ -190,7 +190,7 @@ These hold for every table whose function doesn't panic or loop, and after any s
 
 ### Where the proofs stop
 - They're checked with Int as the type of kinds, and those on the calls are also checked with the benchmark's types, and with the demo's for the calls that it makes. The laws in laws.stet and proved.stet, which include those on exclusive kinds, on who may suspend whom and on waiting with no holders, are only for Int.
-- If a claim of yours relies on one of them, Stet proves it again for your kinds and your table. test/importer.sh tries that on some of each call's claims, with kinds that are plain, are text or carry a value.
+- If a claim of yours relies on one of them, Stet proves it again for your kinds and your table. test/importer.sh tries that on some of each call's claims, with plain kinds. slow/importer.sh, which you have to run by hand, does so with kinds that are text or carry a value.
 - They're about calls that return, and take it that your table and your kind's own `text` do.
 - They're about one arbiter. A copy of it goes on to use the same numbers as the original.
 - Nothing says that a waiting activity ever gets its turn, and unless urgency or a deadline prevents it, overlapping holders can keep it waiting for ever.

@@ -1,7 +1,7 @@
 #!/bin/sh
 # A program that relies on one of the package's claims has to prove it again, for its own kinds and
-# without proofs/found. This proves a program that relies on each call, for each sort of kind that
-# README.md mentions. It runs in the package's folder.
+# without proofs/found. This proves a program that relies on each call, with plain kinds unless
+# slow/importer.sh gives it others. It runs in the package's folder.
 set -eu
 
 package=$PWD
@@ -83,6 +83,4 @@ END
   stet prove --thorough
 }
 
-prove_with 'music | call' ':music'
-prove_with 'banner | dialog(Int)' ':dialog(1)'
-prove_with 'Text' '"music"'
+prove_with "${1:-music | call}" "${2:-:music}"
