@@ -151,7 +151,7 @@ fn main() {
 
 - The successor gets the next number, and inherits no urgency, deadline, restraint or place in the queue.
 - The old activity can't refuse it or keep it waiting. If no other holder stops it, it takes its turn straight away, ahead of the queue, and then waiting activities take theirs.
-- **But it still waits behind a more urgent waiting activity** whose cell for it says `:wait` or `:refuse`. So an urgent warning can come between the halves of an announcement, unless you make the second half at least as urgent.
+- **But it still waits behind a more urgent waiting activity** whose cell for it says `:wait` or `:refuse`. It then has no head start on the rest of the queue. So an urgent warning can come between the halves of an announcement, and so can all the ordinary speech that was waiting, unless you make the second half as urgent as the warning.
 - A successor that can't take its turn straight away joins the queue, or goes from new to ended if its deadline has come. The old activity still ends.
 
 ## The calls
@@ -175,12 +175,15 @@ The time for a call grows at most with the square of the number of current activ
 These hold for every table whose function doesn't panic or loop, and after any sequence of calls. `stet prove --list-claims` prints the claims themselves.
 
 - **Refusal.** A newcomer is refused exactly when some holder's cell says so, and then nothing changes. The refusal names just those holders, each once, oldest first. An activity that's being replaced doesn't count.
-- **Who is left.** `begin` puts the newcomer in the queue, unless its deadline has come and it would have to wait. `end` removes just the activity that it's given, and `tell_time` just the waiting ones whose deadlines have come. `replace` removes just the activity that it's given, and the successor takes the first turn if it needn't wait for or behind any that are left. Otherwise the successor joins the queue, unless its deadline has come. Then the most urgent activity that needn't wait takes its turn, the oldest if several tie, until there's none. Each one ends just the holders for which its cell is `:end`, and is the newcomer to all the rest. Nothing else is ever ended.
+- **Beginning.** A newcomer that isn't refused takes its turn at once if it needn't wait. Otherwise it joins the queue, or ends if its deadline has come.
+- **Turns.** Before a call returns, each waiting activity that no longer has to wait takes its turn, one at a time, most urgent first and then oldest first. On its turn, an activity does what its cells say to the holders that are there then.
+- **Ending.** An activity ends just when you end or replace it, when it has to wait and its deadline has come, or when it's a holder and one that takes its turn has an `:end` cell for it.
 - **Replacing.** It's all or nothing: either the old activity has ended and the successor has the next number, or nothing has changed. Nothing flickers: an activity that's in the same state before and after gets no change.
-- **Waiting.** An activity only waits while its cell for some holder says to wait or refuse, or would suspend or end a more urgent one, or while it's behind another. When there are no holders, nothing waits.
+- **Successors.** A successor takes its turn ahead of the queue, unless it has to wait for another holder or behind a more urgent waiting activity. Then it joins the queue as the newest, or ends if its deadline has come. So a `replace` that succeeds may not start it. Even after its turn, a waiting activity can suspend or end it in the same call.
+- **Waiting.** An activity waits only while its cell for some holder says `:wait` or `:refuse`, while it would suspend or end a more urgent holder, or while it's behind a more urgent waiting activity. When there are no holders, nothing waits.
 - **Urgency.** Nothing is suspended or ended by a less urgent activity, though you can replace it with one. While an activity waits, nothing less urgent that its cell would wait for or be refused by gets a turn.
 - **Deadlines.** A waiting activity never starts, or goes on waiting, once the arbiter has been told a time at or past its deadline. Only `tell_time` moves the time, and an earlier one changes nothing. `next_deadline` is the earliest among waiting activities, and is none only if none of them has one.
-- **Coming back.** A restraint lasts until one of its two activities has gone, or until the one that the other is behind becomes a holder. An activity that hasn't ended is at full strength exactly when nothing restrains it. If you end all that dim or suspend a holder, in any order, it's still there and at full strength, provided that no waiting activity has a cell that would dim, suspend or end it.
+- **Coming back.** An activity that hasn't ended is at full strength exactly when nothing restrains it. A holder goes on restraining it until one of the two has ended, and one that it's behind does so until that one stops waiting. If you end all that dim or suspend it, in any order, it returns to full strength, provided that no waiting activity would dim, suspend or end it.
 - **Exclusive kinds.** Two activities of exclusive kinds are never active (at full strength or dimmed) together, even partway through carrying out the changes in order. A table is rejected exactly when it would let such a pair share or dim, and the `Conflict` holds a cell that does.
 - **Numbers.** An arbiter never gives two activities the same number. One that has ended stays ended, and ending it again changes nothing.
 - **Changes.** They name just the activities whose state changed, each once, with the right states before and after. A caller that carries them all out has every activity in the state that the arbiter reports.
@@ -189,14 +192,14 @@ These hold for every table whose function doesn't panic or loop, and after any s
 - **No hang.** Every `begin`, `end`, `replace` and `tell_time` finishes.
 
 ### Where the proofs stop
-- They're checked with Int as the type of kinds, and those on the calls are also checked with the benchmark's types, and with the demo's for the calls that it makes. The laws in laws.stet and proved.stet, which include those on exclusive kinds, on who may suspend whom and on waiting with no holders, are only for Int.
+- All of them are proved with Int as the type of kinds, and some also with the demo's and the benchmark's types. The code is the same for every type.
 - If a claim of yours relies on one of them, Stet proves it again for your kinds and your table. test/importer.sh tries that on some of each call's claims, with plain kinds. slow/importer.sh, which you have to run by hand, does so with kinds that are text or carry a value.
 - They're about calls that return, and take it that your table and your kind's own `text` do.
 - They're about one arbiter. A copy of it goes on to use the same numbers as the original.
-- Nothing says that a waiting activity ever gets its turn, and unless urgency or a deadline prevents it, overlapping holders can keep it waiting for ever.
+- Nothing says that a waiting activity ever gets its turn, and unless urgency or a deadline prevents it, overlapping holders or a chain of replacements can keep it waiting for ever.
 
 ## What's only tested
-How a `Change` and a `Conflict` print, and the other rules for kinds that are text, are tested by examples. The work of releasing a long queue is tested against a limit, under generated tables and urgencies (tests/crowds.tests). test/readme.sh runs the three examples on this page. The times above are only measured.
+Examples test how a `Change` and a `Conflict` print, and that kinds can be text. The work of releasing a long queue is tested against a limit, under generated tables and urgencies (tests/crowds.tests). test/readme.sh runs the three examples on this page. The times above are only measured.
 
 The package is also compared with a plain model under generated tables (tests/model.tests), which shares nothing with the claims, in case one of those misstates a rule. The same runs test that replacing an activity that has ended returns just what `begin` would.
 
