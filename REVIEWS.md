@@ -26,3 +26,50 @@ These follow the rules in NOTES.md, so I don't count them as bugs. Each uses the
 ### Also noticed
 - README.md's times are for a table that's code. With Text kinds and `look_up(_, _, cells)`, beginning 1,000 activities that share took 32 s in all, and one more call 85 ms. That's still square, but about 35 times the benchmark's average. With 100, a call takes 1 ms.
 - `stet prove --thorough demo/main.stet` leaves seven claims unproved, though the project as a whole is proved. The demo by itself didn't prove before `replace` either, and no importer that I tried met this.
+
+## 2027-01-08, at 9eb9efd (where the review above didn't look)
+**One bug found.** It stops an importer's release, and gives no wrong answer at run time.
+
+### Bug: a program whose kinds are numbers from 0 to a small limit can't rely on the claims
+Add the package to a new tool as `local/interrupts`, and make this its src/main.stet.
+
+```stet
+import local/interrupts { Activity, Arbiter, Effect }
+
+type Kind = Int where 0 <= it <= 5
+
+fn effect(newcomer: Kind, holder: Kind) -> Effect {
+  if newcomer > holder { :suspend } else { :wait }
+}
+
+fn stop(edit arbiter: Arbiter<Kind>, activity: Activity<Kind>) {
+  claim arbiter.state(activity) == :ended
+
+  _ = arbiter.end(activity)
+}
+
+fn main() {
+  var arbiter = Arbiter<Kind>.new(effect)
+  activity = arbiter.begin(1).activity
+  stop(edit arbiter, activity)
+  Console.print("{arbiter.state(activity)}")
+}
+```
+
+- **The right answer:** `stet release` passes. README.md allows any type that can be a Map's key as a kind, and says that Stet proves a claim that you rely on "again for your kinds and your table". This table can't panic, and the claim is just what `end` claims.
+- **What it did:** `stet release` failed after 30 s, and `stet prove --thorough` fails too. Both say "interrupts.stet:194: not proved: its proof doesn't get past `Arbiter.states`, and Stet can't say why", which is a line of the package. Stet adds that this may be a gap of its own.
+- **How far it goes:** It also fails with an upper limit of 1, 3, 9 or 100. It passes with `1 <= it <= 3`, `Int`, `Size` or `u8`, without the claim, or with a `tested claim`. test/importer.sh's program fails with the type above too, at changes.stet:26 and roster.stet:143.
+
+### What else I tried
+- Every sort of build: a native release, a development build, JavaScript and Wasm. Each agreed with a model of my own on 90,000 calls under 1,500 tables, in every change and its order, sentence, refusal and next deadline. The kinds included "\_\_proto\_\_", "1" and "01", and two spellings of "é". Urgencies and times went past 2^53, to the least and greatest Int.
+- `stet release` of the package, and of importers that rely on its claims. It passed for kinds that are records, lists, text with a `where` and variants that carry a ranged number, for the demo's table, and for a program that uses the law on exclusive kinds.
+- 500 tasks sharing one arbiter through a port, each ending its activity twice. Never were two exclusive activities active, and nothing was left over.
+- A table that panics partway through an `end`, called from JavaScript. The handle was closed, so the half-changed arbiter couldn't be used.
+
+### For the owner to decide
+README.md names both limits, so I don't count them as bugs.
+
+1. **Should a program be able to rely on the claims if its table could panic?** README.md says that the proofs "take it" that the table returns, but such a program's release may fail instead, at lines inside the package. Tables that are loaded from a file are likely to be written this way.
+   - The program above fails with `u8` kinds and the table `cells[newcomer][holder]`, where `cells` is a List of Lists.
+   - test/importer.sh's program fails with Text kinds and `cells.get((newcomer, holder)) else panic("no cell")`. It passes with `else :share`.
+2. **Should the time be allowed to start below 0?** Tell the time -100, begin a call, and begin speech that waits for it with deadline -50. It gives "speech #2: new -> ended", though by the caller's clock it had 50 left. So a caller that counts up to a start time loses such activities without warning.
