@@ -106,6 +106,8 @@ fn main() {
 
 **Tell the time before you begin, end or replace anything,** and carry out the changes. The arbiter knows only the latest time that it was told, so otherwise it could start something that's already stale. After each call, set one timer for `next_deadline()`, and tell the time when that fires.
 
+**The time starts at 0, so shift a clock that runs below 0,** and its deadlines with it. Otherwise a negative time is ignored, and a deadline of 0 or less has already come, so an activity that has to wait is ended at once.
+
 - An activity waits for a more urgent holder that its cell would suspend or end. It can still dim one. Urgency never gets anything past a `:wait` or a `:refuse`.
 - An activity waits *behind* each more urgent waiting activity whose cell for it says `:wait` or `:refuse`, for as long as that one waits. So new toasts can't keep a more urgent dialog waiting.
 - A deadline has come once the time is at or past it. It only limits waiting, and never ends a holder, even a suspended one.
@@ -153,6 +155,7 @@ fn main() {
 - The old activity can't refuse it or keep it waiting. If no other holder stops it, it takes its turn straight away, ahead of the queue, and then waiting activities take theirs.
 - **But it still waits behind a more urgent waiting activity** whose cell for it says `:wait` or `:refuse`. It then has no head start on the rest of the queue. So an urgent warning can come between the halves of an announcement, and so can all the ordinary speech that was waiting, unless you make the second half as urgent as the warning.
 - A successor that can't take its turn straight away joins the queue, or goes from new to ended if its deadline has come. The old activity still ends.
+- An older request that the call sets free may end the successor, which then goes from new to ended.
 
 ## The calls
 | Call | What it does |
@@ -167,7 +170,7 @@ fn main() {
 | `states()` | Returns the state of each activity that hasn't ended, oldest first. |
 | `explain(activity)` | Returns its `state` and its `restraints`, each with `by` and `how`. That's `:dims`, `:suspends` or `:keeps_waiting` for a holder, and `:keeps_behind` for a waiting activity that it's behind. It prints as a sentence. |
 
-The changes include the activity's own. Each activity has at most one, and those that make room come first. Use an activity only with the arbiter that began it, since another may take it for one of its own. You can copy an arbiter, but the copy goes on to use the same numbers, so after going back to one, a late `end` can stop a new activity.
+The changes include the activity's own. Each activity has at most one, and those that make room come first. Use an activity only with the arbiter that began it, since another may take it for one of its own. You can copy an arbiter, but the copy goes on to use the same numbers, so after going back to one, a late `end` or `replace` can stop a new activity.
 
 The time for a call grows at most with the square of the number of current activities, even if all their kinds and urgencies differ. In bench/main.stet the average is about 10 µs with up to 100 at once, under 1 ms with 1,000, and 5 ms with 3,000. One `end` or `replace` that releases half of a queue takes about 6 ms with 1,000, and 60 ms with 3,000. One in which half lapse and set free the rest takes about 2 ms and 20 ms.
 

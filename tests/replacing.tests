@@ -161,3 +161,13 @@ test "a successor can be ended by an activity that the call sets free" {
   expect shown(arbiter.replace(call, :music).changes)
     == ["call #1: full -> ended", "music #3: new -> ended", "music #2: waiting -> full"]
 }
+
+test "a successor that's behind a more urgent activity has no head start on the queue" {
+  var arbiter = dashboard()
+  first = arbiter.begin(:speech).activity
+  _ = arbiter.begin(:speech)
+  warning = arbiter.begin(:speech, urgency: 5).activity
+  expect shown(arbiter.replace(first, :speech).changes)
+    == ["speech #1: full -> ended", "speech #4: new -> waiting", "speech #3: waiting -> full"]
+  expect shown(arbiter.end(warning)) == ["speech #3: full -> ended", "speech #2: waiting -> full"]
+}
