@@ -1,7 +1,7 @@
 #!/bin/sh
-# Runs test/importer.sh for the other sorts of kind that README.md mentions, since all three take
-# over a minute with an empty cache. Run it in the package's folder.
-set -eu
+# Does what test/importer.sh does for the other sorts of kind that README.md mentions, since all
+# three take over a minute with an empty cache. Run it in the package's folder.
+. test/helpers/importer.sh
 
-sh test/importer.sh 'banner | dialog(Int)' ':dialog(1)'
-sh test/importer.sh 'Text' '"music"'
+rely_on_every_call "$(written_table 'banner | dialog(Int)')" ':dialog(1)'
+rely_on_every_call "$(written_table Text)" '"music"'
