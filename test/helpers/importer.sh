@@ -46,7 +46,64 @@ fn new_arbiter() -> Arbiter<Kind> { Arbiter<Kind>.new(effect) }
 END
 }
 
+ranked_table() {
+  cat <<END
+type Kind = $1
+
+fn effect(newcomer: Kind, holder: Kind) -> Effect {
+  if newcomer > holder { :suspend } else { :wait }
+}
+
+fn new_arbiter() -> Arbiter<Kind> { Arbiter<Kind>.new(effect) }
+END
+}
+
+# This also takes the type of its cells, their value, and the code that looks one up.
+loaded_table() {
+  cat <<END
+type Kind = $1
+
+fn look_up(newcomer: Kind, holder: Kind, cells: $2) -> Effect {
+  $4
+}
+
+fn new_arbiter() -> Arbiter<Kind> {
+  cells: $2 = $3
+  Arbiter<Kind>.new(look_up(_, _, cells))
+}
+END
+}
+
+rows_table() {
+  loaded_table "$1" 'List<List<Effect>>' '[[:wait, :dim], [:suspend, :end]]' \
+    'cells.get(newcomer)?.get(holder) else :share'
+}
+
 # Claims, and the mains that use them. A main takes one of the kinds.
+
+# Takes the state that it claims an activity is in once it's been ended.
+one_claim() {
+  cat <<END
+fn stop(edit arbiter: Arbiter<Kind>, activity: Activity<Kind>) {
+  claim arbiter.state(activity) == :$1
+
+  _ = arbiter.end(activity)
+}
+END
+}
+
+# This also takes a line to run between beginning and ending, if there's one.
+main_with_one_claim() {
+  cat <<END
+fn main() {
+  var arbiter = new_arbiter()
+  activity = arbiter.begin($1).activity
+  ${2:-}
+  stop(edit arbiter, activity)
+  Console.print("{arbiter.state(activity)}")
+}
+END
+}
 
 claims_on_every_call='
 fn start(edit arbiter: Arbiter<Kind>, kind: Kind) -> interrupts.Begun<Kind> {
@@ -115,7 +172,18 @@ fn main() {
 END
 }
 
-# Takes a table and one of its kinds.
+# Whole programs. Each takes a table and one of its kinds.
+
+rely_on_ending() {
+  release "$1" "$(one_claim ended)" "$(main_with_one_claim "$2")"
+  expect_lines ended
+}
+
+rely_on_ending_after_replacing() {
+  release "$1" "$(one_claim ended)" "$(main_with_one_claim "$2" "_ = arbiter.replace(activity, $2)")"
+  expect_lines ended
+}
+
 rely_on_every_call() {
   release "$1" "$claims_on_every_call" "$(main_with_every_call "$2")"
   expect_lines 'true true' '0 1'
