@@ -115,7 +115,7 @@ pub fn Arbiter.begin(edit self, kind: Kind, urgency: Int = 0, deadline: Int? = n
 
   // It's refused exactly when the table says so, and then nothing changes.
   claim fails == any holder, place in old @roster.places {
-    place is :holding(_) and (old self).roster.rules.effect(kind, holder.kind) == :refuse
+    place is :holding(_) and (old self).roster.rules.cell(kind, holder.kind) == :refuse
   }
 
   claim if fails { identical(self, old self) }
@@ -170,7 +170,7 @@ pub fn Arbiter.begin(edit self, kind: Kind, urgency: Int = 0, deadline: Int? = n
   // and is at least as urgent.
   claim every gone, _ in old @roster.places {
     @roster.places.has(gone)
-      or (@roster.rules.effect(kind, gone.kind) == :end and gone.urgency <= urgency)
+      or (@roster.rules.cell(kind, gone.kind) == :end and gone.urgency <= urgency)
       or any ender, _ in old @roster.places { @roster.was_ended_by(old @roster, gone, ender) }
   }
 
@@ -315,7 +315,7 @@ pub fn Arbiter.replace(
   claim every gone, _ in old @roster.places {
     gone == activity
       or @roster.places.has(gone)
-      or (@roster.rules.effect(kind, gone.kind) == :end and gone.urgency <= urgency)
+      or (@roster.rules.cell(kind, gone.kind) == :end and gone.urgency <= urgency)
       or any ender, _ in old @roster.places {
         ender != activity and @roster.was_ended_by(old @roster, gone, ender)
       }

@@ -89,6 +89,6 @@ spec fn Rules.is_ready(self, seats: [Seat<Kind>], seat: Seat<Kind>) -> Bool {
 
 // `next` takes this turn, and the only ones to go are the holders whose cell is `end`.
 spec fn Rules.admitted(self, seats: [Seat<Kind>], next: Activity<Kind>, turn: Int) -> [Seat<Kind>] {
-  left = seats.filter(seat => seat.turn is none or @effect(next.kind, seat.activity.kind) != :end)
+  left = seats.filter(seat => seat.turn is none or @cell(next.kind, seat.activity.kind) != :end)
   left.map(seat => if seat.activity == next { Seat { activity: next, turn } } else { seat })
 }

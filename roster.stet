@@ -23,7 +23,7 @@ fn Roster.add(edit self, activity: Activity<Kind>) {
   claim if @places.get(activity) is some(:queued) { (old self).is_held_up(activity) }
   claim every gone, _ in old @places {
     @places.has(gone)
-      or (@rules.effect(activity.kind, gone.kind) == :end and gone.urgency <= activity.urgency)
+      or (@rules.cell(activity.kind, gone.kind) == :end and gone.urgency <= activity.urgency)
       or any ender, _ in old @places { @was_ended_by(old self, gone, ender) }
   }
 
@@ -88,7 +88,7 @@ fn Roster.replace(edit self, activity: Activity<Kind>, successor: Activity<Kind>
   claim every gone, _ in old @places {
     gone == activity
       or @places.has(gone)
-      or (@rules.effect(successor.kind, gone.kind) == :end and gone.urgency <= successor.urgency)
+      or (@rules.cell(successor.kind, gone.kind) == :end and gone.urgency <= successor.urgency)
       or any ender, _ in old @places { ender != activity and @was_ended_by(old self, gone, ender) }
   }
 
@@ -120,7 +120,7 @@ fn Roster.offer_turn(edit self, successor: Activity<Kind>, now: Int) {
   claim every other, place in old @places {
     @places.has(other)
       or (place is :holding(_)
-        and @rules.effect(successor.kind, other.kind) == :end
+        and @rules.cell(successor.kind, other.kind) == :end
         and other.urgency <= successor.urgency)
   }
 
@@ -336,7 +336,7 @@ fn Roster.admit(edit self, activity: Activity<Kind>) {
     < (old @places).count((_, place) => place is :queued)
   claim every other, place in @places { other == activity or (old @places).get(other) == place }
   claim every other, place in old @places {
-    @places.has(other) == (place is :queued or @rules.effect(activity.kind, other.kind) != :end)
+    @places.has(other) == (place is :queued or @rules.cell(activity.kind, other.kind) != :end)
   }
 
   claim @last_turn == old @last_turn + 1 and @places.get(activity) == :holding(@last_turn)
@@ -348,7 +348,7 @@ fn Roster.admit(edit self, activity: Activity<Kind>) {
 
   spec left = @seats()
   prove left == (old self).seats()
-    .filter(seat => seat.turn is none or @rules.effect(activity.kind, seat.activity.kind) != :end)
+    .filter(seat => seat.turn is none or @rules.cell(activity.kind, seat.activity.kind) != :end)
   prove @places.has(activity)
 
   @last_turn += 1

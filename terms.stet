@@ -3,10 +3,19 @@
 
 part of interrupts
 
+// The table's answer. Stet can't prove that every table returns, so this has a value even where one
+// doesn't. No call that asks for such a cell returns either, so it doesn't matter which.
+spec fn Rules.cell(self, newcomer: Kind, holder: Kind) -> Effect {
+  if @ask(newcomer, holder) returns _ { @ask(newcomer, holder) } else { :share }
+}
+
+// `returns _` only takes an ordinary function, and not a stored one.
+fn Rules.ask(self, newcomer: Kind, holder: Kind) -> Effect { @effect(newcomer, holder) }
+
 spec fn keeps_apart(effect: Effect) -> Bool { effect is :suspend | :end | :wait | :refuse }
 
 spec fn Rules.is_consistent(self) -> Bool {
-  every (a, b) in @exclusive { keeps_apart(@effect(a, b)) and keeps_apart(@effect(b, a)) }
+  every (a, b) in @exclusive { keeps_apart(@cell(a, b)) and keeps_apart(@cell(b, a)) }
 }
 
 spec fn is_active(state: State) -> Bool { state is :full | :dimmed }
@@ -33,7 +42,7 @@ spec fn is_oldest_first<Kind: Key + Copy + Owned>(activities: [Activity<Kind>]) 
 
 // Whether an activity would have to wait for another, if that one were a holder.
 spec fn Rules.yields_to(self, activity: Activity<Kind>, holder: Activity<Kind>) -> Bool {
-  cell = @effect(activity.kind, holder.kind)
+  cell = @cell(activity.kind, holder.kind)
   cell is :wait | :refuse or (cell is :suspend | :end and activity.urgency < holder.urgency)
 }
 
@@ -44,7 +53,7 @@ spec fn Roster.blocks(self, holder: Activity<Kind>, activity: Activity<Kind>) ->
 
 // Whether an activity, for as long as it waits, would keep this other one behind it.
 spec fn Rules.goes_before(self, activity: Activity<Kind>, other: Activity<Kind>) -> Bool {
-  other.urgency < activity.urgency and @effect(activity.kind, other.kind) is :wait | :refuse
+  other.urgency < activity.urgency and @cell(activity.kind, other.kind) is :wait | :refuse
 }
 
 // Whether a queued activity would stop this one from being admitted.
@@ -100,7 +109,7 @@ spec fn Roster.agrees_with(
 }
 
 spec fn Roster.refuses(self, holder: Activity<Kind>, kind: Kind) -> Bool {
-  @places.get(holder) is some(:holding(_)) and @rules.effect(kind, holder.kind) == :refuse
+  @places.get(holder) is some(:holding(_)) and @rules.cell(kind, holder.kind) == :refuse
 }
 
 spec fn Roster.is_sound(self) -> Bool { is_oldest_first(@places.keys()) and @has_sound_turns() }
@@ -113,8 +122,8 @@ spec fn Roster.has_sound_turns(self) -> Bool {
       a_turn <= @last_turn and every b, b_place in @places {
         if b != a and b_place is :holding(b_turn) and b_turn <= a_turn {
           b_turn < a_turn
-            and @rules.effect(a.kind, b.kind) is :share | :dim | :start_dimmed | :suspend
-            and (@rules.effect(a.kind, b.kind) != :suspend or b.urgency <= a.urgency)
+            and @rules.cell(a.kind, b.kind) is :share | :dim | :start_dimmed | :suspend
+            and (@rules.cell(a.kind, b.kind) != :suspend or b.urgency <= a.urgency)
         }
       }
     }
@@ -148,7 +157,7 @@ spec fn Roster.joined_with(
   @places.get(later) is some(:holding(later_turn))
     and @places.get(earlier) is some(:holding(earlier_turn))
     and earlier_turn < later_turn
-    and @rules.effect(later.kind, earlier.kind) == effect
+    and @rules.cell(later.kind, earlier.kind) == effect
 }
 
 spec fn Roster.has_restraint(self, activity: Activity<Kind>, how: How) -> Bool {
@@ -209,7 +218,7 @@ spec fn Roster.has_not_overtaken(self, before: Roster<Kind>, activity: Activity<
   every urgent, place in @places {
     if before.places.get(urgent) is not some(:holding(_))
         and urgent.urgency > activity.urgency
-        and before.rules.effect(urgent.kind, activity.kind) is :wait | :refuse {
+        and before.rules.cell(urgent.kind, activity.kind) is :wait | :refuse {
       match place {
         :queued => @places.get(activity) is some(:queued)
         :holding(first) => if @places.get(activity) is some(:holding(turn)) { first < turn }
@@ -227,7 +236,7 @@ spec fn Roster.lets_none_overtake(self, before: Roster<Kind>) -> Bool {
 // Whether a waiting activity would dim, suspend or end this one, if its turn came.
 pub spec fn Arbiter.is_threatened(self, activity: Activity<Kind>) -> Bool {
   any other, place in @roster.places {
-    place is :queued and @roster.rules.effect(other.kind, activity.kind) is :dim | :suspend | :end
+    place is :queued and @roster.rules.cell(other.kind, activity.kind) is :dim | :suspend | :end
   }
 }
 
@@ -255,7 +264,7 @@ spec fn Roster.was_ended_by(
   ender != gone
     and before.places.get(ender) is some(:queued)
     and @places.get(ender) is not some(:queued)
-    and before.rules.effect(ender.kind, gone.kind) == :end
+    and before.rules.cell(ender.kind, gone.kind) == :end
     and gone.urgency <= ender.urgency
 }
 

@@ -85,6 +85,9 @@ proof fn an_early_time_moves_nobody<Kind: Key + Copy + Owned>(roster: Roster<Kin
   require roster.is_settled()
   require every activity, _ in roster.places { not roster.is_overdue(activity, now) }
   claim roster.seats_in_time(now) == roster.seats() and roster.rules.next_up(roster.seats()) is none
+
+  ready_means_unblocked(roster)
+  prove every seat in roster.seats() { not roster.rules.is_ready(roster.seats(), seat) }
 }
 
 proof fn whatever_is_queued_is_restrained<Kind: Key + Copy + Owned>(
@@ -193,8 +196,7 @@ proof fn a_replacement_accounts_for_what_it_ends<Kind: Key + Copy + Owned>(
 
   claim every gone, _ in middle.places {
     now.places.has(gone)
-      or (start.rules.effect(successor.kind, gone.kind) == :end
-        and gone.urgency <= successor.urgency)
+      or (start.rules.cell(successor.kind, gone.kind) == :end and gone.urgency <= successor.urgency)
       or any ender, _ in start.places { ender != replaced and now.was_ended_by(start, gone, ender) }
   }
 }
