@@ -14,7 +14,7 @@ pub data Explanation<Kind: Key + Copy + Owned> {
 }
 
 pub fn Arbiter.explain(self, activity: Activity<Kind>) -> Explanation<Kind> {
-  claim result.activity == activity and result.state == @state(activity)
+  claim result.activity == activity and result.state == @roster.due_state(activity)
   claim every restraint: Restraint<Kind> {
     result.restraints.has(restraint) == @roster.restrains(restraint.by, activity, restraint.how)
   }

@@ -3,6 +3,9 @@
 // No restraint is ever stored. An arbiter only records which activities there are, and the order
 // in which they became holders. Each state is worked out from that and the table, so it can't
 // depend on the order in which others ended.
+//
+// An importer proves the calls' claims again, for its own kinds and table. That can fail if one
+// calls code, such as `state` or `states`, so write them in the terms of terms.stet.
 
 pub module
 
@@ -137,7 +140,7 @@ pub fn Arbiter.begin(edit self, kind: Kind, urgency: Int = 0, deadline: Int? = n
   }
 
   claim if succeeds {
-    leads_between(result.changes, (old self).states(), @states()) and has_one_each(result.changes)
+    @roster.is_reached_by(result.changes, old @roster) and has_one_each(result.changes)
   }
 
   // No other activity is announced as new, as one that ended long ago could be.
@@ -204,11 +207,12 @@ fn Arbiter.announce(
 // and then there are none.
 pub fn Arbiter.end(edit self, activity: Activity<Kind>) -> List<Change<Kind>> {
   claim terminates
-  claim @state(activity) == :ended and @last_number == old @last_number and @now == old @now
+  claim @roster.due_state(activity) == :ended
+  claim @last_number == old @last_number and @now == old @now
   claim identical(@roster.rules, old @roster.rules) and @roster.keeps_restraints(old @roster)
   claim @roster.keeps_places(old @roster) and @roster.ranks_new_holders_last(old @roster)
   claim @roster.seats() == (old @roster).seats_after_end(activity)
-  claim leads_between(result, (old self).states(), @states()) and has_one_each(result)
+  claim @roster.is_reached_by(result, old @roster) and has_one_each(result)
   claim every change in result { change.from is not none }
 
   // Nothing else is ended unless an activity that this set free has a cell that says so.
@@ -271,7 +275,7 @@ pub fn Arbiter.replace(
 
   // It's all or nothing. Only an activity of another arbiter could be taken for the successor.
   claim if fails { identical(self, old self) }
-  claim if succeeds and (old self).has_issued(activity) { @state(activity) == :ended }
+  claim if succeeds and (old self).has_issued(activity) { @roster.due_state(activity) == :ended }
   claim if succeeds {
     result.activity.kind == kind
       and result.activity.urgency == urgency
@@ -288,14 +292,15 @@ pub fn Arbiter.replace(
   }
 
   claim if succeeds {
-    leads_between(result.changes, (old self).states(), @states()) and has_one_each(result.changes)
+    @roster.is_reached_by(result.changes, old @roster) and has_one_each(result.changes)
   }
 
   // Only the successor is announced as new, and nothing flickers.
   claim if succeeds {
     every change in result.changes {
       (change.from is none) == (change.activity == result.activity)
-        and (change.from is none or @state(change.activity) != (old self).state(change.activity))
+        and (change.from is none
+          or @roster.due_state(change.activity) != (old @roster).due_state(change.activity))
     }
   }
 
@@ -342,7 +347,7 @@ pub fn Arbiter.tell_time(edit self, now: Int) -> List<Change<Kind>> {
   claim @roster.seats() == (old @roster).seats_after_time(now)
   claim every change in result { change.from is not none }
   claim if any activity, _ in old @roster.places { (old @roster).is_overdue(activity, now) } {
-    leads_between(result, (old self).states(), @states()) and has_one_each(result)
+    @roster.is_reached_by(result, old @roster) and has_one_each(result)
   } else {
     identical(@roster, old @roster) and result.is_empty()
   }
@@ -399,12 +404,8 @@ pub fn Arbiter.state(self, activity: Activity<Kind>) -> State {
 
 // Returns the state of each activity that hasn't ended, oldest first.
 pub fn Arbiter.states(self) -> Map<Activity<Kind>, State> {
-  claim every activity: Activity<Kind> {
-    result.get(activity) == if @roster.places.has(activity) { some(@state(activity)) } else { none }
-  }
-
+  claim every activity: Activity<Kind> { result.get(activity) == @roster.listed_state(activity) }
   claim is_oldest_first(result.keys())
 
-  // An importer's proofs don't get past a `for` loop here (test/importer.sh).
   Map.of(@roster.places.entry_list(), it => (it.key, @roster.state_in(it.key, it.value)))
 }

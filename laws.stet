@@ -22,18 +22,20 @@ pub proof fn exclusive_kinds_stay_apart_between_changes<Kind: Key + Copy + Owned
   b: Activity<Kind>,
 ) {
   require identical(before.roster.rules, after.roster.rules)
-  require leads_between(changes, before.states(), after.states())
+  require after.roster.is_reached_by(changes, before.roster)
   require done <= changes.size and a != b and before.roster.rules.exclusive.has((a.kind, b.kind))
 
   // The user's table is code, which could panic.
   require before.state(a) returns _ and before.state(b) returns _
   require after.state(a) returns _ and after.state(b) returns _
 
-  claim not (is_active_after(changes[..done], before.states(), a)
-    and is_active_after(changes[..done], before.states(), b))
+  claim not (before.roster.is_active_after(changes[..done], a)
+    and before.roster.is_active_after(changes[..done], b))
 
   exclusive_kinds_are_never_active_together(before, a, b)
   exclusive_kinds_are_never_active_together(after, a, b)
+  what_is_active_partway_is_active_at_one_end(before.roster, after.roster, changes, done, a)
+  what_is_active_partway_is_active_at_one_end(before.roster, after.roster, changes, done, b)
 }
 
 // With the claim of each call that no restraint is lifted early, this says that an activity

@@ -221,3 +221,29 @@ proof fn nothing_overtakes_in_a_replacement<Kind: Key + Copy + Owned>(
     if place is :queued { now.has_not_overtaken(start, other) }
   }
 }
+
+// Until the first rise, changes only make room, and from then on they only take it.
+proof fn what_is_active_partway_is_active_at_one_end<Kind: Key + Copy + Owned>(
+  before: Roster<Kind>,
+  after: Roster<Kind>,
+  changes: [Change<Kind>],
+  done: Size,
+  activity: Activity<Kind>,
+) {
+  require after.is_reached_by(changes, before) and done <= changes.size
+  claim if before.is_active_after(changes[..done], activity) {
+    if done > 0 and is_rise(changes[done - 1]) {
+      is_active(after.due_state(activity))
+    } else {
+      is_active(before.due_state(activity))
+    }
+  }
+
+  if changes[..done].last_where(it => it.activity == activity) is some(change) {
+    prove change.activity == activity and changes.has(change)
+    prove change.from == before.listed_state(activity) and change.to == after.due_state(activity)
+    prove if is_rise(change) { is_rise(changes[done - 1]) }
+    prove if change.from is some(:full) { before.due_state(activity) == :full }
+    prove before.is_active_after(changes[..done], activity) == is_active(change.to)
+  }
+}
