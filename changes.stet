@@ -34,6 +34,11 @@ fn changes_between<Kind: Key + Copy + Owned>(
   }
 
   for activity, to in after {
+    // An importer whose kinds are ranged needs this.
+    invariant every it in making_room + taking_room {
+      it.from is not none or after.has(it.activity)
+    }
+
     invariant every it in making_room {
       it.from != it.to
         and it.from == before.get(it.activity)

@@ -103,6 +103,12 @@ fn Roster.replace(edit self, activity: Activity<Kind>, successor: Activity<Kind>
   spec left = self
   @offer_turn(successor, now)
   spec offered = self
+
+  // An importer's search can reach its limit without this.
+  prove every other, place in old @places {
+    if place is :queued and other != activity { offered.places.get(other) is some(:queued) }
+  }
+
   @admit_all_ready()
   proof a_replacement_accounts_for_what_it_ends(old self, offered, self, activity, successor)
   proof nothing_overtakes_in_a_replacement(old self, offered, self, activity, successor)
@@ -133,8 +139,14 @@ fn Roster.offer_turn(edit self, successor: Activity<Kind>, now: Int) {
   }
 
   must_wait = @would_hold_up(successor)
+
+  // Without this step and the next, every importer that relies on `replace` has a long search.
+  prove must_wait == not @rules.is_ready(@seats(), Seat { activity: successor, turn: none })
   if must_wait and successor.is_stale(now) { return }
   @places[successor] = :queued
+
+  // The successor is the newest.
+  prove @seats() == (old self).seats() + [Seat { activity: successor, turn: none }]
   if not must_wait { @admit(successor) }
 }
 
