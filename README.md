@@ -55,7 +55,41 @@ A real program puts each `change.activity` in the state `change.to`, in the orde
 
 A holder is an activity that's at full strength, dimmed or suspended. Suspension outranks dimming. Waiting activities take their turns most urgent first, then oldest first, passing over any that still has to wait. NOTES.md has the finer rules.
 
-A kind can be of any type that can be a Map's key, such as Text or `dialog(priority)`. The table is any named function of two kinds, so one that you've loaded from a file can be passed as `look_up(_, _, cells)`. tests/kinds.tests shows both.
+A kind can be of any type that can be a Map's key, such as Text or `dialog(priority)`. The table is any named function of two kinds, so it can look in cells that you've loaded from a file.
+
+**To rely on the promises below, a table must have an answer for every two kinds,** whatever cells it's given. If it could panic, as it does with `else panic("no cell")` or `rows[newcomer][holder]` on lists, a program with a claim that relies on them may fail its release, even at a line inside the package. So reject bad input as you load it, and say what a missing cell means.
+
+```stet
+import local/interrupts { Arbiter, Effect }
+
+type Cells = Map<(Text, Text), Effect>
+type BadLine { line: Text }
+
+fn load(contents: Str) -> Cells {
+  var cells = Cells()
+  for line in contents.lines() {
+    [newcomer, holder, word] = line.words().list() else fail BadLine { line }
+    cells[(newcomer, holder)] = Effect.from_name(word) else fail BadLine { line }
+  }
+
+  cells
+}
+
+fn look_up(newcomer: Text, holder: Text, cells: Cells) -> Effect {
+  cells.get((newcomer, holder)) else :share
+}
+
+fn main() {
+  cells = load("dialog banner dim\ndialog dialog wait")
+  var screen = Arbiter<Text>.new(look_up(_, _, cells))
+  banner = screen.begin("banner").activity
+  _ = screen.begin("dialog")
+  Console.print("{screen.explain(banner)}")
+  // banner #1 is dimmed by dialog #2
+}
+```
+
+For a list of rows, write `rows.get(newcomer)?.get(holder) else :share`.
 
 ## Urgency and deadlines
 An activity can begin with an `urgency`, which is any Int and 0 if you don't give one, and with a `deadline`, after which it's no longer worth waiting for.
@@ -202,7 +236,7 @@ These hold for every table whose function doesn't panic or loop, and after any s
 - Nothing says that a waiting activity ever gets its turn, and unless urgency or a deadline prevents it, overlapping holders or a chain of replacements can keep it waiting for ever.
 
 ## What's only tested
-Examples test how a `Change` and a `Conflict` print, and that kinds can be text. The work of releasing a long queue is tested against a limit, under generated tables and urgencies (tests/crowds.tests). test/readme.sh runs the three examples on this page. The times above are only measured.
+Examples test how a `Change` and a `Conflict` print, and that kinds can be text. The work of releasing a long queue is tested against a limit, under generated tables and urgencies (tests/crowds.tests). test/readme.sh runs the four examples on this page. The times above are only measured.
 
 The package is also compared with a plain model under generated tables (tests/model.tests), which shares nothing with the claims, in case one of those misstates a rule. The same runs test that replacing an activity that has ended returns just what `begin` would.
 
