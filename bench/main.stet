@@ -59,12 +59,36 @@ fn lapse(count: Size) {
   Console.print("one deadline with {changes.size} changes: {Clock.monotonic() - started}")
 }
 
+fn look_up(newcomer: Text, holder: Text, cells: Map<(Text, Text), Effect>) -> Effect {
+  cells.get((newcomer, holder)) else :share
+}
+
+// Compares the written table with a loaded one, which is asked just as often but answers slowly.
+fn compare_tables(count: Size) {
+  var cells = Map<(Text, Text), Effect>()
+  cells[("dialog", "banner")] = :dim
+  fill(effect, Kind.shares, count, "written")
+  fill<Text>(look_up(_, _, cells), "banner", count, "loaded") catch _ { panic("banners share") }
+}
+
+// Times beginning `count` activities that share, and then one more.
+fn fill<K: Key + Copy + Owned>(take cells: fn(K, K) -> Effect, kind: K, count: Size, sort: Str) {
+  var arbiter = Arbiter<K>.new(cells)
+  started = Clock.monotonic()
+  for _ in 0..count { _ = arbiter.begin(kind) }
+  filled = Clock.monotonic()
+  _ = arbiter.begin(kind)
+  one_more = Clock.monotonic() - filled
+  Console.print("beginning {count} with a {sort} table: {filled - started}, one more: {one_more}")
+}
+
 fn main() -> u8 {
   [argument] = Env.args() else return usage()
   count = Size.of(argument.to_int() else return usage()) else return usage()
   for kind in [Kind.shares, Kind.stacks, Kind.queues, Kind.follows] { crowd(kind, count) }
   release(count)
   lapse(count)
+  compare_tables(count)
   0
 }
 
