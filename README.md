@@ -234,13 +234,15 @@ These hold for every table whose function doesn't panic or loop, and after any s
 
 ### Where the proofs stop
 - All of them are proved with Int as the type of kinds, and some also with the demo's and the benchmark's types. The code is the same for every type.
-- If a claim of yours relies on one of them, Stet proves it again for your kinds and your table. test/importer.sh tries that on some of each call's claims, with plain kinds. slow/importer.sh, which you have to run by hand, does so with kinds that are text or carry a value.
-- They're about calls that return, and take it that your table and your kind's own `text` do.
+- If a claim of yours relies on one of them, Stet proves it again for your kinds and your table. That table must have an answer for every two kinds, or your release may fail. That the release otherwise passes is only tested.
+- They're about calls that return, so they say nothing of one in which your table or your kind's own `text` panics.
 - They're about one arbiter. A copy of it goes on to use the same numbers as the original.
 - Nothing says that a waiting activity ever gets its turn, and unless urgency or a deadline prevents it, overlapping holders or a chain of replacements can keep it waiting for ever.
 
 ## What's only tested
 Examples test how a `Change` and a `Conflict` print, and that kinds can be text. The work of releasing a long queue is tested against a limit, under generated tables and urgencies (tests/crowds.tests). test/readme.sh runs the four examples on this page. The times above are only measured.
+
+The other scripts in test/ release programs that rely on some of each call's claims. Their kinds are plain, text or numbers in a range, and their tables are written, in rows or in a Map. slow/importer.sh, which you have to run by hand, does so for two dozen sorts of kind and table.
 
 The package is also compared with a plain model under generated tables (tests/model.tests), which shares nothing with the claims, in case one of those misstates a rule. The same runs test that replacing an activity that has ended returns just what `begin` would.
 
