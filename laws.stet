@@ -32,8 +32,11 @@ pub proof fn exclusive_kinds_stay_apart_between_changes<Kind: Key + Copy + Owned
   claim not (before.roster.is_active_after(changes[..done], a)
     and before.roster.is_active_after(changes[..done], b))
 
+  // Both would be active before the call, or else both after it.
   exclusive_kinds_are_never_active_together(before, a, b)
   exclusive_kinds_are_never_active_together(after, a, b)
+
+  // It's the same end for both.
   what_is_active_partway_is_active_at_one_end(before.roster, after.roster, changes, done, a)
   what_is_active_partway_is_active_at_one_end(before.roster, after.roster, changes, done, b)
 }

@@ -87,7 +87,6 @@ proof fn an_early_time_moves_nobody<Kind: Key + Copy + Owned>(roster: Roster<Kin
   claim roster.seats_in_time(now) == roster.seats() and roster.rules.next_up(roster.seats()) is none
 
   ready_means_unblocked(roster)
-  prove every seat in roster.seats() { not roster.rules.is_ready(roster.seats(), seat) }
 }
 
 proof fn whatever_is_queued_is_restrained<Kind: Key + Copy + Owned>(
@@ -237,13 +236,5 @@ proof fn what_is_active_partway_is_active_at_one_end<Kind: Key + Copy + Owned>(
     } else {
       is_active(before.due_state(activity))
     }
-  }
-
-  if changes[..done].last_where(it => it.activity == activity) is some(change) {
-    prove change.activity == activity and changes.has(change)
-    prove change.from == before.listed_state(activity) and change.to == after.due_state(activity)
-    prove if is_rise(change) { is_rise(changes[done - 1]) }
-    prove if change.from is some(:full) { before.due_state(activity) == :full }
-    prove before.is_active_after(changes[..done], activity) == is_active(change.to)
   }
 }
