@@ -206,7 +206,7 @@ fn main() {
 
 The changes include the activity's own. Each activity has at most one, and those that make room come first. Use an activity only with the arbiter that began it, since another may take it for one of its own. You can copy an arbiter, but the copy goes on to use the same numbers, so after going back to one, a late `end` or `replace` can stop a new activity.
 
-The time for a call grows at most with the square of the number of current activities, even if all their kinds and urgencies differ. Most of it goes on asking your table, so it depends on how fast that is.
+The time for a call grows at most with the square of the number of current activities, even if all their kinds and urgencies differ. It also depends on how fast your table answers.
 
 **With a written table** and kinds that are a variant's cases, as in bench/main.stet, the average is about 10 µs with up to 100 at once, under 1 ms with 1,000, and 5 ms with 3,000. One `end` or `replace` that releases half of a queue takes about 6 ms with 1,000, and 60 ms with 3,000. One in which half lapse and set free the rest takes about 2 ms and 20 ms.
 
