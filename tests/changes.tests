@@ -1,7 +1,6 @@
 import interrupts { Arbiter, Change, Effect, State }
+import ./shown { shown }
 import ./speaker { Sound, speaker }
-
-fn shown(changes: [Change<Sound>]) -> List<Text> { changes.map(change => "{change}") }
 
 test "room is made before it's taken" {
   var arbiter = speaker()

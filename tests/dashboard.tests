@@ -1,6 +1,7 @@
-// The table that the tests of urgency, deadlines and replacing share.
+// One of the two tables that the example tests share, for a car's speaker and screen together. The
+// other is in speaker.tests.
 
-import interrupts { Arbiter, Change, Effect }
+import interrupts { Arbiter, Effect }
 
 pub type Output = speech | call | music | dialog | toast
 
@@ -18,5 +19,3 @@ table effect(newcomer: Output, holder: Output) -> Effect {
 }
 
 pub fn dashboard() -> Arbiter<Output> { Arbiter<Output>.new(effect, exclusive: [(:call, :music)]) }
-
-pub fn shown(changes: [Change<Output>]) -> List<Text> { changes.map(change => "{change}") }

@@ -1,4 +1,5 @@
-import ./dashboard { dashboard, shown }
+import ./dashboard { dashboard }
+import ./shown { shown }
 
 test "stale speech lapses, and urgent speech goes first" {
   var arbiter = dashboard()
@@ -41,14 +42,8 @@ test "a stale newcomer starts if it needn't wait, and otherwise lapses or is ref
   expect shown(arbiter.begin(:call, deadline: 10).changes)
     == ["speech #1: full -> ended", "call #3: new -> full"]
 
-  message = {
-    _ = arbiter.begin(:call, urgency: 9, deadline: 10)
-    ""
-  } catch refused {
-    "{refused}"
-  }
-
-  expect message == "call is refused by call #3"
+  expect arbiter.begin(:call, urgency: 9, deadline: 10) fails refused
+    and "{refused}" == "call is refused by call #3"
 }
 
 test "a stale newcomer lapses if it would only be behind another" {

@@ -1,5 +1,6 @@
 import interrupts { Refused }
-import ./dashboard { Output, dashboard, shown }
+import ./dashboard { Output, dashboard }
+import ./shown { shown }
 import ./speaker { Sound, speaker }
 
 test "nothing comes back or starts between two calls" {
@@ -45,14 +46,7 @@ test "the old activity goes on if another holder refuses the successor" {
   var arbiter = dashboard()
   toast = arbiter.begin(:toast).activity
   _ = arbiter.begin(:call)
-  message = {
-    _ = arbiter.replace(toast, :call)
-    ""
-  } catch refused {
-    "{refused}"
-  }
-
-  expect message == "call is refused by call #2"
+  expect arbiter.replace(toast, :call) fails refused and "{refused}" == "call is refused by call #2"
   expect arbiter.state(toast) == :full
   expect arbiter.begin(:toast).activity.number == 3
 }

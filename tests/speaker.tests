@@ -1,4 +1,5 @@
-// The table that the example tests share.
+// One of the two tables that the example tests share, for a speaker alone. Unlike the one in
+// dashboard.tests, it has every effect, and lets several holders refuse one newcomer.
 
 import interrupts { Arbiter, Effect }
 

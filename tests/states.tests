@@ -50,14 +50,8 @@ test "a refused newcomer changes nothing, though it would have dimmed the music"
   music = arbiter.begin(:music).activity
   first = arbiter.begin(:call).activity
   second = arbiter.begin(:call).activity
-  message = {
-    _ = arbiter.begin(:chime)
-    ""
-  } catch refused {
-    "{refused}"
-  }
-
-  expect message == "chime is refused by call #2 and call #3"
+  expect arbiter.begin(:chime) fails refused
+    and "{refused}" == "chime is refused by call #2 and call #3"
   expect arbiter.states().keys() == [music, first, second]
 
   _ = arbiter.end(first)

@@ -1,5 +1,6 @@
 import interrupts { Refused, Restraint }
-import ./dashboard { Output, dashboard, shown }
+import ./dashboard { Output, dashboard }
+import ./shown { shown }
 
 test "turns go to the most urgent, and then to the oldest" {
   var arbiter = dashboard()
