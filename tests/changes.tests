@@ -1,4 +1,5 @@
 import interrupts { Arbiter, Change, Effect, State }
+import ./dashboard { dashboard }
 import ./shown { shown }
 import ./speaker { Sound, speaker }
 
@@ -56,4 +57,24 @@ test "a change prints both of its states, whichever they are" {
   to = each(State.all)
   expect "{Change { activity, from, to }}" == "music #1: {from} -> {to}"
   expect "{Change { activity, from: none, to }}" == "music #1: new -> {to}"
+}
+
+test "a waiting activity goes straight to suspended, if the next to start suspends it" {
+  var arbiter = dashboard()
+  toast = arbiter.begin(:toast).activity
+  dialog = arbiter.begin(:dialog).activity
+  _ = arbiter.begin(:dialog)
+  expect shown(arbiter.end(toast))
+    == ["toast #1: full -> ended", "dialog #2: waiting -> suspended", "dialog #3: waiting -> full"]
+  expect "{arbiter.explain(dialog)}" == "dialog #2 is suspended by dialog #3"
+}
+
+test "a waiting activity goes straight to dimmed, if the next to start dims it" {
+  var arbiter = dashboard()
+  call = arbiter.begin(:call).activity
+  music = arbiter.begin(:music).activity
+  _ = arbiter.begin(:speech)
+  expect shown(arbiter.end(call))
+    == ["call #1: full -> ended", "music #2: waiting -> dimmed", "speech #3: waiting -> full"]
+  expect "{arbiter.explain(music)}" == "music #2 is dimmed by speech #3"
 }

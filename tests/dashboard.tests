@@ -5,7 +5,7 @@ import interrupts { Arbiter, Effect }
 
 pub type Output = speech | call | music | dialog | toast
 
-table effect(newcomer: Output, holder: Output) -> Effect {
+pub table effect(newcomer: Output, holder: Output) -> Effect {
   :speech | :speech or :call => :wait
   :speech | :music           => :dim
   :call   | :music           => :suspend

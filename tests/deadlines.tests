@@ -77,3 +77,14 @@ test "the time starts at 0, and a deadline can be any whole number" {
   expect shown(arbiter.tell_time(Int.max_value()))
     == ["speech #4: waiting -> ended", "speech #5: waiting -> ended"]
 }
+
+test "a lapse sets free a call that was behind it, which ends the holder" {
+  var arbiter = dashboard()
+  _ = arbiter.begin(:speech)
+  _ = arbiter.begin(:speech, urgency: 1, deadline: 5)
+  call = arbiter.begin(:call).activity
+  expect "{arbiter.explain(call)}" == "call #3 is waiting behind speech #2"
+  expect shown(arbiter.tell_time(5))
+    == ["speech #1: full -> ended", "speech #2: waiting -> ended", "call #3: waiting -> full"]
+  expect arbiter.next_deadline() is none
+}

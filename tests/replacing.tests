@@ -165,3 +165,32 @@ test "a successor that's behind a more urgent activity has no head start on the 
     == ["speech #1: full -> ended", "speech #4: new -> waiting", "speech #3: waiting -> full"]
   expect shown(arbiter.end(warning)) == ["speech #3: full -> ended", "speech #2: waiting -> full"]
 }
+
+test "a successor can be suspended by an activity that the call sets free" {
+  var arbiter = dashboard()
+  toast = arbiter.begin(:toast).activity
+  dialog = arbiter.begin(:dialog).activity
+  expect shown(arbiter.replace(toast, :dialog).changes)
+    == ["toast #1: full -> ended", "dialog #3: new -> suspended", "dialog #2: waiting -> full"]
+  expect shown(arbiter.end(dialog)) == ["dialog #2: full -> ended", "dialog #3: suspended -> full"]
+}
+
+test "the successor of a suspended activity is a newcomer, so it waits" {
+  var arbiter = dashboard()
+  music = arbiter.begin(:music).activity
+  call = arbiter.begin(:call).activity
+  expect shown(arbiter.replace(music, :music).changes)
+    == ["music #1: suspended -> ended", "music #3: new -> waiting"]
+  expect shown(arbiter.end(call)) == ["call #2: full -> ended", "music #3: waiting -> full"]
+}
+
+test "a waiting activity keeps its deadline and its place if its successor is refused" {
+  var arbiter = dashboard()
+  call = arbiter.begin(:call).activity
+  speech = arbiter.begin(:speech, deadline: 10).activity
+  _ = arbiter.begin(:speech)
+  expect arbiter.replace(speech, :call) fails refused
+    and "{refused}" == "call is refused by call #1"
+  expect arbiter.next_deadline() == 10
+  expect shown(arbiter.end(call)) == ["call #1: full -> ended", "speech #2: waiting -> full"]
+}
