@@ -13,13 +13,10 @@ type Urgency = Int where -1 <= it <= 2
 // How far a deadline, or a time that's told, is from the latest time.
 type Delay = Int where -1 <= it <= 6
 
+data Request { kind: Kind, urgency: Urgency = 0, delay: Delay? = none }
+
 // The number in `end` and `replace` picks an activity that has begun, even if it has ended.
-type Step =
-  | begin(Kind)
-  | begin_with(Kind, Urgency, Delay?)
-  | end(u8)
-  | replace(u8, Kind, Urgency, Delay?)
-  | tell_time(Delay)
+type Step = begin(Request) | end(u8) | replace(u8, Request) | tell_time(Delay)
 
 fn look_up(newcomer: Int, holder: Int, cells: Cells) -> Effect { cells[newcomer][holder] }
 
@@ -126,103 +123,111 @@ fn acceptable_pairs(cells: Cells) -> List<(Int, Int)> {
   pairs
 }
 
-// Does what a caller would, and looks for a clash of exclusive kinds after every single change.
-fn carry_out(
-  edit seen: Map<Activity<Int>, State>,
-  changes: [Change<Int>],
-  exclusive: [(Int, Int)],
-) {
-  expect Set.of(changes.map(change => change.activity)).size == changes.size
-  for change in changes {
-    expect seen.get(change.activity) == change.from and change.from != change.to
-    seen[change.activity] = change.to
-    active = seen.keys().filter(activity => seen.get(activity) is some(:full | :dimmed))
-    expect active.all(a => active.all(b => a == b or not exclusive.has((a.kind, b.kind))))
-  }
-}
-
-// The numbers of the activities that a sentence names after its subject.
-fn holders_named_in(sentence: Str) -> List<Int> {
-  parts = sentence.split('#').list()
-  parts[2..]
-    .map(part => part[..part.skip(0, digits)].to_int() else panic("a # with no number"))
-    .sorted()
+// An arbiter and a model that take the same steps.
+type Run {
+  arbiter: Arbiter<Int>,
+  model: Model,
+  exclusive: List<(Int, Int)>,
+  seen: Map<Activity<Int>, State> = Map(),  // What a caller knows from carrying out the changes.
 }
 
 fn compare(cells: Cells, steps: [Step]) {
   exclusive = acceptable_pairs(cells)
-  var arbiter = Arbiter<Int>.new(look_up(_, _, cells), exclusive), model = Model { cells }
-  var seen = Map<Activity<Int>, State>()
+  arbiter = Arbiter<Int>.new(look_up(_, _, cells), exclusive)
+  var run = Run { arbiter, model: Model { cells }, exclusive }
   for step in steps {
     match step {
-      :begin(kind) | :begin_with(kind, _, _) => {
-        var entry = Entry { number: seen.size + 1, kind }
-        if step is :begin_with(_, urgency, delay) {
-          entry.urgency = urgency
-          entry.deadline = delay.map(it => model.now + it)
-        }
-
-        refusers = model.holders_meeting(entry, [:refuse])
-        before = copy arbiter
-        begun = arbiter.begin(kind, entry.urgency, entry.deadline) catch refused {
-          expect not refusers.is_empty() and refused.by.map(by => by.number) == refusers
-          expect arbiter.states() == before.states()
-          continue
-        }
-
-        expect refusers.is_empty() and begun.activity.kind == kind
-        model.begin(entry)
-        carry_out(edit seen, begun.changes, exclusive)
-        expect seen.has(begun.activity)
+      :begin(request) => run.begin(request, replaced: none)
+      :end(pick) => if run.picked(pick) is some(activity) { run.end(activity) }
+      :replace(pick, request) => if run.picked(pick) is some(activity) {
+        run.begin(request, replaced: activity)
       }
-      :end(pick) => if not seen.is_empty() {
-        activity = seen.keys()[Int(pick) % seen.size]
-        model.remove(activity.number)
-        model.serve_queue()
-        carry_out(edit seen, arbiter.end(activity), exclusive)
-      }
-      :replace(pick, kind, urgency, delay) => if not seen.is_empty() {
-        activity = seen.keys()[Int(pick) % seen.size]
-        deadline = delay.map(it => model.now + it)
-        entry = Entry { number: seen.size + 1, kind, urgency, deadline }
-        var left = copy model
-        left.remove(activity.number)
-        refusers = left.holders_meeting(entry, [:refuse])
-        var before = copy arbiter
-        begun = arbiter.replace(activity, kind, urgency, deadline) catch refused {
-          expect not refusers.is_empty() and refused.by.map(by => by.number) == refusers
-          expect arbiter.states() == before.states()
-          continue
-        }
-
-        expect refusers.is_empty() and begun.activity.number == entry.number
-        if model.state(activity.number) == :ended {
-          expect begun == before.begin(kind, urgency, deadline)
-        }
-
-        model = left
-        model.begin(entry)
-        carry_out(edit seen, begun.changes, exclusive)
-        expect seen.has(begun.activity)
-      }
-      :tell_time(delay) => {
-        now = model.now + delay
-        model.tell_time(now)
-        carry_out(edit seen, arbiter.tell_time(now), exclusive)
-      }
+      :tell_time(delay) => run.tell_time(run.model.now + delay)
     }
 
-    expect arbiter.next_deadline() == model.queue.filter_map(it => it.deadline).sorted().first()
-    states = arbiter.states()
-    for activity, state in seen {
-      explanation = arbiter.explain(activity)
-      expect state == model.state(activity.number) and state == explanation.state
-      expect (states.get(activity) else :ended) == state
-      expect explanation.restraints.map(it => (it.by.number, it.how))
-        == model.restraints(activity.number)
-      expect holders_named_in("{explanation}") == model.restraints(activity.number).map(it => it.0)
-    }
+    run.expect_agreement()
   }
+}
+
+fn Run.picked(self, pick: u8) -> Activity<Int>? {
+  if @seen.is_empty() { none } else { @seen.keys()[Int(pick) % @seen.size] }
+}
+
+// Begins an activity, as a successor if there's one to be `replaced`.
+fn Run.begin(edit self, request: Request, replaced: Activity<Int>?) {
+  Request { kind, urgency, delay } = request
+  deadline = delay.map(it => @model.now + it)
+  entry = Entry { number: @seen.size + 1, kind, urgency, deadline }
+  var left = copy @model
+  if replaced is some(activity) { left.remove(activity.number) }
+  refusers = left.holders_meeting(entry, [:refuse])
+
+  var before = copy @arbiter
+  begun = match replaced {
+    some(activity) => @arbiter.replace(activity, kind, urgency, deadline)
+    none => @arbiter.begin(kind, urgency, deadline)
+  } catch refused {
+    expect not refusers.is_empty() and refused.by.map(by => by.number) == refusers
+    expect @arbiter.states() == before.states()
+    return
+  }
+
+  expect refusers.is_empty() and begun.activity.kind == kind
+  expect begun.activity.number == entry.number
+  if replaced is some(activity) and @model.state(activity.number) == :ended {
+    expect begun == before.begin(kind, urgency, deadline)
+  }
+
+  @model = left
+  @model.begin(entry)
+  @carry_out(begun.changes)
+  expect @seen.has(begun.activity)
+}
+
+fn Run.end(edit self, activity: Activity<Int>) {
+  @model.remove(activity.number)
+  @model.serve_queue()
+  changes = @arbiter.end(activity)
+  @carry_out(changes)
+}
+
+fn Run.tell_time(edit self, now: Int) {
+  @model.tell_time(now)
+  changes = @arbiter.tell_time(now)
+  @carry_out(changes)
+}
+
+// Does what a caller would, and looks for a clash of exclusive kinds after every single change.
+fn Run.carry_out(edit self, changes: [Change<Int>]) {
+  expect Set.of(changes.map(change => change.activity)).size == changes.size
+  for change in changes {
+    expect @seen.get(change.activity) == change.from and change.from != change.to
+    @seen[change.activity] = change.to
+    active = @seen.keys().filter(activity => @seen.get(activity) is some(:full | :dimmed))
+    expect active.all(a => active.all(b => a == b or not @exclusive.has((a.kind, b.kind))))
+  }
+}
+
+// The caller, the model and each way of asking the arbiter all say the same.
+fn Run.expect_agreement(self) {
+  expect @arbiter.next_deadline() == @model.queue.filter_map(it => it.deadline).sorted().first()
+  states = @arbiter.states()
+  for activity, state in @seen {
+    explanation = @arbiter.explain(activity)
+    restraints = @model.restraints(activity.number)
+    expect state == @model.state(activity.number) and state == explanation.state
+    expect (states.get(activity) else :ended) == state
+    expect explanation.restraints.map(it => (it.by.number, it.how)) == restraints
+    expect restrainers_named_in("{explanation}") == restraints.map(it => it.0)
+  }
+}
+
+// The numbers of the activities that a sentence names after its subject.
+fn restrainers_named_in(sentence: Str) -> List<Int> {
+  parts = sentence.split('#').list()
+  parts[2..]
+    .map(part => part[..part.skip(0, digits)].to_int() else panic("a # with no number"))
+    .sorted()
 }
 
 test "it agrees with the model under any table" (cells: Cells, steps: List<Step>) {
@@ -230,65 +235,56 @@ test "it agrees with the model under any table" (cells: Cells, steps: List<Step>
   compare(cells, steps)
 }
 
-fn draw_cells(edit rng: random.Rng) -> Cells {
-  var cells: Cells = [[:share; 4]; 4]
-  for newcomer in 0..4 {
-    for holder in 0..4 {
-      cells[newcomer][holder] = Effect.all[rng.below(Effect.all.size)]
-    }
+// Generated values lean toward short runs, which seldom build up a queue or a pile of restraints.
+// So the tests below draw their own steps, each from a different mix.
+fn compare_long_run(seed: u64, length: Size, draw_step: fn(edit random.Rng) -> Step) {
+  var rng = random.new(seed), cells: Cells = [[:share; 4]; 4]
+  for edit row in cells {
+    for edit cell in row { cell = Effect.all[rng.below(Effect.all.size)] }
   }
 
-  cells
+  compare(cells, List.filled_by(length, _ => draw_step(edit rng)))
 }
 
-// Generated values lean toward short runs, which seldom build up a queue or a pile of restraints.
-test "it agrees with the model on long runs" (seed: u64) {
-  var rng = random.new(seed)
-  cells = draw_cells(edit rng)
-  steps = List.filled_by(40, _ => {
-    if rng.below(5) < 3 { Step.begin(rng.below(4)) } else { Step.end(u8(rng.below(256))) }
-  })
+fn draw_request(edit rng: random.Rng) -> Request {
+  Request { kind: rng.below(4), urgency: rng.below(4) - 1 }
+}
 
-  compare(cells, steps)
+fn draw_delay(edit rng: random.Rng) -> Delay { rng.below(8) - 1 }
+fn draw_pick(edit rng: random.Rng) -> u8 { u8(rng.below(256)) }
+
+test "it agrees with the model on long runs" (seed: u64) {
+  compare_long_run(seed, 40, rng => match rng.below(5) {
+    0..=2 => :begin(Request { kind: rng.below(4) })
+    else => :end(draw_pick(edit rng))
+  })
 }
 
 test "it agrees with the model on long runs with urgencies" (seed: u64) {
-  var rng = random.new(seed)
-  cells = draw_cells(edit rng)
-  steps = List.filled_by(40, _ => match rng.below(5) {
-    0..=2 => Step.begin_with(rng.below(4), rng.below(4) - 1, none)
-    else => Step.end(u8(rng.below(256)))
+  compare_long_run(seed, 40, rng => match rng.below(5) {
+    0..=2 => :begin(draw_request(edit rng))
+    else => :end(draw_pick(edit rng))
   })
-
-  compare(cells, steps)
 }
 
 test "it agrees with the model on long runs with urgencies and deadlines" (seed: u64) {
-  var rng = random.new(seed)
-  cells = draw_cells(edit rng)
-  steps = List.filled_by(60, _ => match rng.below(8) {
-    0..=2 => Step.begin_with(rng.below(4), rng.below(4) - 1, rng.below(8) - 1)
-    3 | 4 => Step.begin_with(rng.below(4), rng.below(4) - 1, none)
-    5 => Step.tell_time(rng.below(8) - 1)
-    else => Step.end(u8(rng.below(256)))
+  compare_long_run(seed, 60, rng => match rng.below(8) {
+    0..=2 => :begin(Request { ..draw_request(edit rng), delay: draw_delay(edit rng) })
+    3 | 4 => :begin(draw_request(edit rng))
+    5 => :tell_time(draw_delay(edit rng))
+    else => :end(draw_pick(edit rng))
   })
-
-  compare(cells, steps)
 }
 
 test "it agrees with the model on long runs with replacements" (seed: u64) {
   set_time_limit(120s)
-  var rng = random.new(seed)
-  cells = draw_cells(edit rng)
-  steps = List.filled_by(50, _ => {
-    delay: Delay? = if rng.below(2) == 0 { rng.below(8) - 1 } else { none }
+  compare_long_run(seed, 50, rng => {
+    delay: Delay? = if rng.below(2) == 0 { draw_delay(edit rng) } else { none }
     match rng.below(10) {
-      0..=3 => Step.begin_with(rng.below(4), rng.below(4) - 1, delay)
-      4..=7 => Step.replace(u8(rng.below(256)), rng.below(4), rng.below(4) - 1, delay)
-      8 => Step.tell_time(rng.below(8) - 1)
-      else => Step.end(u8(rng.below(256)))
+      0..=3 => :begin(Request { ..draw_request(edit rng), delay })
+      4..=7 => :replace(draw_pick(edit rng), Request { ..draw_request(edit rng), delay })
+      8 => :tell_time(draw_delay(edit rng))
+      else => :end(draw_pick(edit rng))
     }
   })
-
-  compare(cells, steps)
 }
