@@ -2,7 +2,7 @@
 # Releases programs with many sorts of kind and of table, none of which the package's own claims may
 # stop. It takes about twenty minutes with an empty cache. Run it in the package's folder, with the
 # names of some sorts if you only want those.
-. test/helpers/importer.sh
+. test/helpers/programs.sh
 
 wanted=$*
 failed=
@@ -54,8 +54,7 @@ try map_of_maps "$(loaded_table Text 'Map<Text, Map<Text, Effect>>' 'Map()' \
   'cells.get(newcomer)?.get(holder) else :share')" '"music"'
 try searched_list "$(loaded_table Text 'List<(Text, Text, Effect)>' '[("call", "music", :dim)]' \
   'cells.first_where(it => it.0 == newcomer and it.1 == holder)?.2 else :share')" '"music"'
-try built_key "$(loaded_table Text 'Map<Text, Effect>' 'Map()' \
-  'cells.get("{newcomer} during {holder}") else :share')" '"music"'
+try built_key "$(built_key_table)" '"music"'
 
 if [ -n "$failed" ]; then
   echo "failed:$failed"

@@ -1,6 +1,6 @@
 #!/bin/sh
 # A program's false claim stops its release, which names that claim and none of the package's.
-. test/helpers/importer.sh
+. test/helpers/programs.sh
 
 table=$(ranked_table 'Int where 0 <= it <= 5')
 if release "$table" "$(one_claim full)" "$(main_with_one_claim 1)" > report.txt 2>&1; then exit 1; fi

@@ -1,7 +1,7 @@
 #!/bin/sh
 # A program can rely on each call's claims with the loaded table that README.md shows, which has
 # text kinds and cells in a Map.
-. test/helpers/importer.sh
+. test/helpers/programs.sh
 
 rely_on_every_call "$(readme_example 2 | sed '/^import /d; /^fn main/,$d')"'
 

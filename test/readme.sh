@@ -1,6 +1,6 @@
 #!/bin/sh
 # Runs each example in README.md, and expects it to print just what its comments show.
-. test/helpers/importer.sh
+. test/helpers/programs.sh
 
 for number in $(seq "$(grep -c '^```stet$' "$package/README.md")"); do
   readme_example "$number" > src/main.stet

@@ -79,6 +79,12 @@ rows_table() {
     'cells.get(newcomer)?.get(holder) else :share'
 }
 
+# Its kinds are always text. Stet can't prove that it returns, since the key that it builds could in
+# theory be too long.
+built_key_table() {
+  loaded_table Text 'Map<Text, Effect>' 'Map()' 'cells.get("{newcomer} during {holder}") else :share'
+}
+
 # Claims, and the mains that use them. A main takes one of the kinds.
 
 # Takes the state that it claims an activity is in once it's been ended.
@@ -168,6 +174,25 @@ fn main() {
   activity = follow(edit arbiter, first, $1).activity
   Console.print("{is_listed(arbiter, activity)} {is_free(arbiter, activity)}")
   Console.print("{tick(edit arbiter, 5).size} {stop(edit arbiter, activity).size}")
+}
+END
+}
+
+# This uses every call too. It takes three kinds to begin, then a call whose changes it prints, and
+# then a call to make once it has explained the first activity.
+main_with_three_activities() {
+  cat <<END
+fn main() {
+  var arbiter = new_arbiter()
+  first = start(edit arbiter, $1).activity
+  second = start(edit arbiter, $2).activity
+  third = start(edit arbiter, $3).activity
+  for change in $4 { Console.print("{change}") }
+  Console.print("{arbiter.explain(first)}")
+
+  _ = $5
+  _ = tick(edit arbiter, 5)
+  Console.print("{is_listed(arbiter, first)} {is_free(arbiter, first)}")
 }
 END
 }
