@@ -4,8 +4,11 @@
 // in which they became holders. Each state is worked out from that and the table, so it can't
 // depend on the order in which others ended.
 //
-// An importer proves the calls' claims again, for its own kinds and table. That can fail if one
-// calls code, such as `state` or `states`, so write them in the terms of terms.stet.
+// The claims are written in the terms that terms/ defines. Those are never compiled, and call no
+// code but the table, so that one slip can't change both the code and its claims.
+//
+// An importer proves the calls' claims again, for its own kinds and table. That can fail if a claim
+// calls code, such as `state` or `states`, so keep to the terms.
 
 pub module
 
@@ -17,12 +20,17 @@ part restraints
 part roster
 part changes
 part explanations
-part terms
-part outcomes
-part sentences
 part laws
+part terms/states
+part terms/calls
+part terms/outcomes
+part terms/changes
+part terms/sentences
+part terms/search
 part proofs/roster
-part proofs/sentences
+part proofs/search
+part proofs/changes
+part proofs/explanations
 
 // One run of a kind, such as one phone call. An arbiter numbers its activities from 1, and never
 // uses a number twice. Use an activity only with the arbiter that began it.

@@ -100,8 +100,8 @@ pub proof fn nothing_waits_unless_there_is_a_holder<Kind: Key + Copy + Owned>(
   }
 }
 
-// This would still catch a holder that's left out, if the code and sentences.stet were reworded
-// alike.
+// This would still catch an activity that's left out, if the code and terms/sentences.stet were
+// reworded alike.
 pub proof fn the_sentence_names_every_restraint<Kind: Key + Copy + Owned + Shown>(
   arbiter: Arbiter<Kind>,
   activity: Activity<Kind>,

@@ -42,6 +42,10 @@ fn Rules.new(take effect: fn(Kind, Kind) -> Effect, exclusive: [(Kind, Kind)]) -
   Rules { effect, exclusive }
 }
 
+// Only the term `Rules.cell` calls this. It asks whether the table returns, and `returns _` takes
+// an ordinary function but not a stored one.
+fn Rules.ask(self, newcomer: Kind, holder: Kind) -> Effect { @effect(newcomer, holder) }
+
 fn check_cell<Kind: Key + Copy + Owned>(newcomer: Kind, holder: Kind, effect: Effect) {
   if leaves_both_active(effect) { fail Conflict { newcomer, holder, effect } }
 }

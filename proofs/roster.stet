@@ -1,4 +1,5 @@
-// Lemmas for the claims about who is left after a call.
+// Lemmas for the claims in roster.stet: who is left after a call, why any other has ended, and that
+// none overtakes a more urgent one.
 
 part of interrupts
 
@@ -61,16 +62,6 @@ proof fn an_admission_accounts_for_what_it_ends<Kind: Key + Copy + Owned>(
   claim now.ends_only_with_cause(start)
 }
 
-proof fn ready_means_unblocked<Kind: Key + Copy + Owned>(roster: Roster<Kind>) {
-  spec seats = roster.seats()
-
-  claim every at, entry in roster.places.entry_list() {
-    seats[at].activity == entry.key
-      and roster.rules.is_ready(seats, seats[at])
-        == (entry.value is :queued and not roster.is_held_up(entry.key))
-  }
-}
-
 proof fn a_late_end_moves_nobody<Kind: Key + Copy + Owned>(
   roster: Roster<Kind>,
   activity: Activity<Kind>,
@@ -87,34 +78,6 @@ proof fn an_early_time_moves_nobody<Kind: Key + Copy + Owned>(roster: Roster<Kin
   claim roster.seats_in_time(now) == roster.seats() and roster.rules.next_up(roster.seats()) is none
 
   ready_means_unblocked(roster)
-}
-
-proof fn whatever_is_queued_is_restrained<Kind: Key + Copy + Owned>(
-  roster: Roster<Kind>,
-  activity: Activity<Kind>,
-) {
-  require roster.is_settled()
-  claim if roster.places.get(activity) is some(:queued) {
-    roster.has_restraint(activity, :keeps_waiting) or roster.has_restraint(activity, :keeps_behind)
-  }
-}
-
-// Whether, of the first `count` seats, the one at `best` is the first of the most urgent that are
-// ready.
-spec fn Rules.leads_the_first(self, seats: [Seat<Kind>], count: Int, best: Int) -> Bool {
-  0 <= best < count <= seats.size and @is_ready(seats, seats[best]) and every at in 0..count {
-    if @is_ready(seats, seats[at]) {
-      seats[at].activity.urgency < seats[best].activity.urgency
-        or (seats[at].activity.urgency == seats[best].activity.urgency and best <= at)
-    }
-  }
-}
-
-// Whether nothing has happened since `before`, or else one that was ready then has left the queue.
-spec fn Roster.began_with_a_ready_one(self, before: Roster<Kind>) -> Bool {
-  identical(self, before) or any first, place in before.places {
-    place is :queued and not before.is_held_up(first) and @places.get(first) is not some(:queued)
-  }
 }
 
 // Joining the queue sets nobody else free.
@@ -136,24 +99,6 @@ proof fn only_the_newcomer_can_go_first<Kind: Key + Copy + Owned>(
   prove every other, place in start.places {
     if place is :queued { joined.is_held_up(other) }
   }
-}
-
-proof fn an_admission_keeps_the_counts<Kind: Key + Copy + Owned>(
-  before: Roster<Kind>,
-  now: Roster<Kind>,
-  admitted: Activity<Kind>,
-  cleared: Map<(Kind, Int), Cleared>,
-  holders: [Activity<Kind>],
-  queue: [Activity<Kind>],
-) {
-  require identical(before.rules, now.rules) and before.agrees_with(cleared, holders, queue)
-  require before.places.has(admitted) and not holders.has(admitted)
-  require now.places.get(admitted) is some(:holding(_))
-  require every other, place in now.places {
-    other == admitted or before.places.get(other) == place
-  }
-
-  claim now.agrees_with(cleared, holders + [admitted], queue)
 }
 
 proof fn an_admission_overtakes_nobody<Kind: Key + Copy + Owned>(
@@ -218,23 +163,5 @@ proof fn nothing_overtakes_in_a_replacement<Kind: Key + Copy + Owned>(
 
   claim every other, place in middle.places {
     if place is :queued { now.has_not_overtaken(start, other) }
-  }
-}
-
-// Until the first rise, changes only make room, and from then on they only take it.
-proof fn what_is_active_partway_is_active_at_one_end<Kind: Key + Copy + Owned>(
-  before: Roster<Kind>,
-  after: Roster<Kind>,
-  changes: [Change<Kind>],
-  done: Size,
-  activity: Activity<Kind>,
-) {
-  require after.is_reached_by(changes, before) and done <= changes.size
-  claim if before.is_active_after(changes[..done], activity) {
-    if done > 0 and is_rise(changes[done - 1]) {
-      is_active(after.due_state(activity))
-    } else {
-      is_active(before.due_state(activity))
-    }
   }
 }

@@ -1,6 +1,16 @@
-// Lemmas for the law that a sentence leaves nobody out.
+// Lemmas for the claims that an explanation and its sentence leave nobody out.
 
 part of interrupts
+
+proof fn whatever_is_queued_is_restrained<Kind: Key + Copy + Owned>(
+  roster: Roster<Kind>,
+  activity: Activity<Kind>,
+) {
+  require roster.is_settled()
+  claim if roster.places.get(activity) is some(:queued) {
+    roster.has_restraint(activity, :keeps_waiting) or roster.has_restraint(activity, :keeps_behind)
+  }
+}
 
 proof fn joining_keeps_a_name(names: [[u8]], separator: [u8], at: Int) {
   require 0 <= at < names.size

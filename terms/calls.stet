@@ -1,0 +1,94 @@
+// The terms for what a call may do to the activities. Each compares a roster with an earlier one.
+
+part of interrupts
+
+// Whether every restraint from before is still in force, unless one of its two parties has gone, or
+// the one that was ahead in the queue has become a holder.
+spec fn Roster.keeps_restraints(self, before: Roster<Kind>) -> Bool {
+  every activity, _ in @places {
+    every other, its_place in @places {
+      every how: How {
+        if before.restrains(other, activity, how) {
+          @restrains(other, activity, how) or (how == :keeps_behind and its_place is :holding(_))
+        }
+      }
+    }
+  }
+}
+
+// The same rule in a form that's kept by each admission: a holder keeps its turn, and an activity
+// stays queued for as long as a holder that blocked it is there, or one that was ahead of it is
+// still queued.
+spec fn Roster.keeps_places(self, before: Roster<Kind>) -> Bool {
+  every activity, place in @places {
+    match before.places.get(activity) {
+      some(:holding(turn)) => place == :holding(turn)
+      some(:queued) => place is :queued or every other, its_place in @places {
+        not before.blocks(other, activity)
+          and not (its_place is :queued and before.is_ahead_of(other, activity))
+      }
+      none => true
+    }
+  }
+}
+
+// Whether each activity that has become a holder since `before` counts as later than all of those
+// that already were. That decides which of a pair's two cells applies.
+spec fn Roster.ranks_new_holders_last(self, before: Roster<Kind>) -> Bool {
+  every activity, place in @places {
+    if place is :holding(turn) and before.places.get(activity) is not some(:holding(_)) {
+      turn > before.last_turn
+    }
+  }
+}
+
+// Whether an activity is still waiting, if a more urgent one is too whose cell for it says wait or
+// refuse. If both have become holders since `before`, the more urgent did so first.
+spec fn Roster.has_not_overtaken(self, before: Roster<Kind>, activity: Activity<Kind>) -> Bool {
+  every urgent, place in @places {
+    if before.places.get(urgent) is not some(:holding(_))
+        and urgent.urgency > activity.urgency
+        and before.rules.cell(urgent.kind, activity.kind) is :wait | :refuse {
+      match place {
+        :queued => @places.get(activity) is some(:queued)
+        :holding(first) => if @places.get(activity) is some(:holding(turn)) { first < turn }
+      }
+    }
+  }
+}
+
+spec fn Roster.lets_none_overtake(self, before: Roster<Kind>) -> Bool {
+  every activity, place in before.places {
+    if place is :queued { @has_not_overtaken(before, activity) }
+  }
+}
+
+// Whether an activity has left the queue since `before`, and its cell is to end this other one,
+// which is no more urgent.
+spec fn Roster.was_ended_by(
+  self,
+  before: Roster<Kind>,
+  gone: Activity<Kind>,
+  ender: Activity<Kind>,
+) -> Bool {
+  ender != gone
+    and before.places.get(ender) is some(:queued)
+    and @places.get(ender) is not some(:queued)
+    and before.rules.cell(ender.kind, gone.kind) == :end
+    and gone.urgency <= ender.urgency
+}
+
+spec fn Roster.ends_only_with_cause(self, before: Roster<Kind>) -> Bool {
+  every gone, _ in before.places {
+    @places.has(gone) or any ender, _ in before.places { @was_ended_by(before, gone, ender) }
+  }
+}
+
+// One that lapses never takes its turn, so it can't be the cause.
+spec fn Roster.ends_only_overdue_or_with_cause(self, before: Roster<Kind>, now: Int) -> Bool {
+  every gone, _ in before.places {
+    @places.has(gone) or before.is_overdue(gone, now) or any ender, _ in before.places {
+      not is_past_deadline(ender, now) and @was_ended_by(before, gone, ender)
+    }
+  }
+}

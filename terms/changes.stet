@@ -1,0 +1,72 @@
+// The terms for the list of changes that a call returns.
+
+part of interrupts
+
+// Whether a change leaves its activity active, and stronger than it was.
+spec fn is_rise<Kind: Key + Copy + Owned>(change: Change<Kind>) -> Bool {
+  is_active(change.to) and change.from is not some(:full)
+}
+
+spec fn has_rises_last<Kind: Key + Copy + Owned>(changes: [Change<Kind>]) -> Bool {
+  every j in 0..changes.size {
+    every i in 0..j {
+      if is_rise(changes[i]) { is_rise(changes[j]) }
+    }
+  }
+}
+
+// Whether these changes lead here from `before`. Each activity whose state differs has a change
+// that says so, and the rises come last. The only other change that this allows is from new to
+// ended, for an activity that's in neither roster, so each call says which is new.
+spec fn Roster.is_reached_by(self, changes: [Change<Kind>], before: Roster<Kind>) -> Bool {
+  (every change in changes {
+    change.from != change.to
+      and change.from == before.listed_state(change.activity)
+      and change.to == @due_state(change.activity)
+  })
+    and (every activity, _ in before.places {
+      @due_state(activity) == before.due_state(activity)
+        or any change in changes { change.activity == activity }
+    })
+    and (every activity, _ in @places {
+      before.places.has(activity) or any change in changes { change.activity == activity }
+    })
+    and has_rises_last(changes)
+}
+
+// The same, between the two Maps of states that the code compares.
+spec fn leads_between<Kind: Key + Copy + Owned>(
+  changes: [Change<Kind>],
+  before: Map<Activity<Kind>, State>,
+  after: Map<Activity<Kind>, State>,
+) -> Bool {
+  (every change in changes {
+    change.from != change.to
+      and change.from == before.get(change.activity)
+      and change.to == (after.get(change.activity) else :ended)
+  })
+    and (every activity, from in before {
+      (after.get(activity) else :ended) == from
+        or any change in changes { change.activity == activity }
+    })
+    and (every activity, _ in after {
+      before.has(activity) or any change in changes { change.activity == activity }
+    })
+    and has_rises_last(changes)
+}
+
+// Whether no activity has two changes, which would have a caller stop the same player twice.
+spec fn has_one_each<Kind: Key + Copy + Owned>(changes: [Change<Kind>]) -> Bool {
+  every j in 0..changes.size {
+    every i in 0..j { changes[i].activity != changes[j].activity }
+  }
+}
+
+// Whether a caller that starts here has an activity active once it has carried out these changes.
+spec fn Roster.is_active_after(self, done: [Change<Kind>], activity: Activity<Kind>) -> Bool {
+  if done.last_where(change => change.activity == activity) is some(change) {
+    is_active(change.to)
+  } else {
+    is_active(@due_state(activity))
+  }
+}
