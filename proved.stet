@@ -3,10 +3,13 @@
 
 import ./interrupts { Activity, Arbiter, Change, State }
 
+// The arguments of `begin`, which `replace` takes too.
+pub data Newcomer { kind: Int, urgency: Int, deadline: Int? }
+
 pub type Call =
-  | begin(Int, Int, Int?)
+  | begin(Newcomer)
   | end(Activity<Int>)
-  | replace(Activity<Int>, Int, Int, Int?)
+  | replace(Activity<Int>, Newcomer)
   | tell_time(Int)
 
 // A holder is still there, and at full strength, once all that restrain it have ended. `others` may
@@ -102,12 +105,12 @@ fn make(edit arbiter: Arbiter<Int>, call: Call) -> List<Change<Int>> {
   }
 
   match call {
-    :begin(kind, urgency, deadline) => arbiter.begin(kind, urgency, deadline).changes catch _ { [] }
+    :begin(Newcomer { kind, urgency, deadline }) => {
+      arbiter.begin(kind, urgency, deadline).changes catch _ { [] }
+    }
     :end(activity) => arbiter.end(activity)
-    :replace(activity, kind, urgency, deadline) => arbiter.replace(
-      activity, kind, urgency, deadline,
-    ).changes catch _ {
-      []
+    :replace(activity, Newcomer { kind, urgency, deadline }) => {
+      arbiter.replace(activity, kind, urgency, deadline).changes catch _ { [] }
     }
     :tell_time(now) => arbiter.tell_time(now)
   }

@@ -140,12 +140,12 @@ fn Roster.offer_turn(edit self, successor: Activity<Kind>, now: Int) {
 
   must_wait = @would_hold_up(successor)
 
-  // Without this step and the next, every importer that relies on `replace` has a long search.
+  // Without this step, every importer that relies on `replace` has a long search.
   prove must_wait == not @rules.is_ready(@seats(), Seat { activity: successor, turn: none })
   if must_wait and successor.is_stale(now) { return }
   @places[successor] = :queued
 
-  // The successor is the newest.
+  // The successor is the newest. Importers need this step too, for the same reason.
   prove @seats() == (old self).seats() + [Seat { activity: successor, turn: none }]
   if not must_wait { @admit(successor) }
 }

@@ -37,6 +37,6 @@ proof fn sentence_names<Kind: Key + Copy + Owned + Shown>(
     | (:waiting, :keeps_waiting | :keeps_behind)
   claim explanation.sentence().contains(name_of(restraint.by))
 
-  spec holders = explanation.restraints.filter(it => it.how == restraint.how).map(it => it.by)
-  names_of_has_each(holders)
+  spec named = explanation.restraints.filter(it => it.how == restraint.how).map(it => it.by)
+  names_of_has_each(named)
 }

@@ -1,5 +1,7 @@
 // Lemmas for the claims in roster.stet: who is left after a call, why any other has ended, and that
 // none overtakes a more urgent one.
+//
+// `start` is the roster as a call began, and `after` is the roster at the step that uses the lemma.
 
 part of interrupts
 
@@ -7,19 +9,19 @@ part of interrupts
 proof fn an_ender_was_queued_all_along<Kind: Key + Copy + Owned>(
   start: Roster<Kind>,
   middle: Roster<Kind>,
-  now: Roster<Kind>,
+  after: Roster<Kind>,
   named: Activity<Kind>,
 ) {
   require identical(start.rules, middle.rules)
   require every other, place in middle.places { other == named or start.places.get(other) == place }
   require every other, _ in start.places { other == named or middle.places.has(other) }
-  require now.ends_only_with_cause(middle)
+  require after.ends_only_with_cause(middle)
 
   claim every gone, _ in start.places {
     gone == named
-      or now.places.has(gone)
-      or now.was_ended_by(middle, gone, named)
-      or any ender, _ in start.places { ender != named and now.was_ended_by(start, gone, ender) }
+      or after.places.has(gone)
+      or after.was_ended_by(middle, gone, named)
+      or any ender, _ in start.places { ender != named and after.was_ended_by(start, gone, ender) }
   }
 }
 
@@ -27,39 +29,39 @@ proof fn an_ender_was_queued_all_along<Kind: Key + Copy + Owned>(
 proof fn an_ender_was_in_time<Kind: Key + Copy + Owned>(
   start: Roster<Kind>,
   middle: Roster<Kind>,
-  now: Roster<Kind>,
-  time: Int,
+  after: Roster<Kind>,
+  now: Int,
 ) {
   require identical(start.rules, middle.rules)
   require every other, place in middle.places {
-    start.places.get(other) == place and not start.is_overdue(other, time)
+    start.places.get(other) == place and not start.is_overdue(other, now)
   }
 
   require every other, _ in start.places {
-    start.is_overdue(other, time) or middle.places.has(other)
+    start.is_overdue(other, now) or middle.places.has(other)
   }
 
-  require now.ends_only_with_cause(middle)
+  require after.ends_only_with_cause(middle)
 
-  claim now.ends_only_overdue_or_with_cause(start, time)
+  claim after.ends_only_overdue_or_with_cause(start, now)
 }
 
 proof fn an_admission_accounts_for_what_it_ends<Kind: Key + Copy + Owned>(
   start: Roster<Kind>,
   before: Roster<Kind>,
-  now: Roster<Kind>,
+  after: Roster<Kind>,
   admitted: Activity<Kind>,
 ) {
   require before.ends_only_with_cause(start)
   require every gone, _ in before.places {
-    now.places.has(gone) or now.was_ended_by(start, gone, admitted)
+    after.places.has(gone) or after.was_ended_by(start, gone, admitted)
   }
 
-  require every other, place in now.places {
+  require every other, place in after.places {
     if place is :queued { before.places.get(other) is some(:queued) }
   }
 
-  claim now.ends_only_with_cause(start)
+  claim after.ends_only_with_cause(start)
 }
 
 proof fn a_late_end_moves_nobody<Kind: Key + Copy + Owned>(
@@ -84,17 +86,17 @@ proof fn an_early_time_moves_nobody<Kind: Key + Copy + Owned>(roster: Roster<Kin
 proof fn only_the_newcomer_can_go_first<Kind: Key + Copy + Owned>(
   start: Roster<Kind>,
   joined: Roster<Kind>,
-  now: Roster<Kind>,
+  after: Roster<Kind>,
   newcomer: Activity<Kind>,
 ) {
-  require identical(start.rules, joined.rules) and start.is_settled() and now.is_settled()
+  require identical(start.rules, joined.rules) and start.is_settled() and after.is_settled()
   require not start.places.has(newcomer) and joined.places.get(newcomer) is some(:queued)
   require every other: Activity<Kind> {
     other == newcomer or joined.places.get(other) == start.places.get(other)
   }
 
-  require now.began_with_a_ready_one(joined)
-  claim if now.places.get(newcomer) is some(:queued) { start.is_held_up(newcomer) }
+  require after.began_with_a_ready_one(joined)
+  claim if after.places.get(newcomer) is some(:queued) { start.is_held_up(newcomer) }
 
   prove every other, place in start.places {
     if place is :queued { joined.is_held_up(other) }
@@ -104,44 +106,46 @@ proof fn only_the_newcomer_can_go_first<Kind: Key + Copy + Owned>(
 proof fn an_admission_overtakes_nobody<Kind: Key + Copy + Owned>(
   start: Roster<Kind>,
   before: Roster<Kind>,
-  now: Roster<Kind>,
+  after: Roster<Kind>,
   admitted: Activity<Kind>,
 ) {
   require identical(start.rules, before.rules) and before.lets_none_overtake(start)
   require every other, place in before.places {
     match place {
       :queued => not before.rules.goes_before(other, admitted)
-        and (other == admitted or now.places.get(other) is some(:queued))
-      :holding(turn) => turn < now.last_turn
+        and (other == admitted or after.places.get(other) is some(:queued))
+      :holding(turn) => turn < after.last_turn
     }
   }
 
   require before.places.get(admitted) is some(:queued)
-    and now.places.get(admitted) == :holding(now.last_turn)
-  require every other, place in now.places {
+    and after.places.get(admitted) == :holding(after.last_turn)
+  require every other, place in after.places {
     other == admitted or before.places.get(other) == place
   }
 
-  claim now.lets_none_overtake(start)
+  claim after.lets_none_overtake(start)
 }
 
 // `middle` is `start` once `replaced` has been removed, and its successor has been offered a turn.
 proof fn a_replacement_accounts_for_what_it_ends<Kind: Key + Copy + Owned>(
   start: Roster<Kind>,
   middle: Roster<Kind>,
-  now: Roster<Kind>,
+  after: Roster<Kind>,
   replaced: Activity<Kind>,
   successor: Activity<Kind>,
 ) {
-  require identical(start.rules, middle.rules) and now.ends_only_with_cause(middle)
+  require identical(start.rules, middle.rules) and after.ends_only_with_cause(middle)
   require every other, place in middle.places {
     other == successor or (other != replaced and start.places.get(other) == place)
   }
 
   claim every gone, _ in middle.places {
-    now.places.has(gone)
+    after.places.has(gone)
       or (start.rules.cell(successor.kind, gone.kind) == :end and gone.urgency <= successor.urgency)
-      or any ender, _ in start.places { ender != replaced and now.was_ended_by(start, gone, ender) }
+      or any ender, _ in start.places {
+        ender != replaced and after.was_ended_by(start, gone, ender)
+      }
   }
 }
 
@@ -149,19 +153,19 @@ proof fn a_replacement_accounts_for_what_it_ends<Kind: Key + Copy + Owned>(
 proof fn nothing_overtakes_in_a_replacement<Kind: Key + Copy + Owned>(
   start: Roster<Kind>,
   middle: Roster<Kind>,
-  now: Roster<Kind>,
+  after: Roster<Kind>,
   replaced: Activity<Kind>,
   successor: Activity<Kind>,
 ) {
-  require identical(start.rules, middle.rules) and now.lets_none_overtake(middle)
+  require identical(start.rules, middle.rules) and after.lets_none_overtake(middle)
   require every other, place in middle.places {
     other == successor or (other != replaced and start.places.get(other) == place)
   }
 
-  require every other, _ in now.places { middle.places.has(other) }
-  require middle.is_sound() and now.keeps_places(middle) and now.ranks_new_holders_last(middle)
+  require every other, _ in after.places { middle.places.has(other) }
+  require middle.is_sound() and after.keeps_places(middle) and after.ranks_new_holders_last(middle)
 
   claim every other, place in middle.places {
-    if place is :queued { now.has_not_overtaken(start, other) }
+    if place is :queued { after.has_not_overtaken(start, other) }
   }
 }

@@ -14,18 +14,18 @@ proof fn ready_means_unblocked<Kind: Key + Copy + Owned>(roster: Roster<Kind>) {
 
 proof fn an_admission_keeps_the_counts<Kind: Key + Copy + Owned>(
   before: Roster<Kind>,
-  now: Roster<Kind>,
+  after: Roster<Kind>,
   admitted: Activity<Kind>,
   cleared: Map<(Kind, Int), Cleared>,
   holders: [Activity<Kind>],
   queue: [Activity<Kind>],
 ) {
-  require identical(before.rules, now.rules) and before.agrees_with(cleared, holders, queue)
+  require identical(before.rules, after.rules) and before.agrees_with(cleared, holders, queue)
   require before.places.has(admitted) and not holders.has(admitted)
-  require now.places.get(admitted) is some(:holding(_))
-  require every other, place in now.places {
+  require after.places.get(admitted) is some(:holding(_))
+  require every other, place in after.places {
     other == admitted or before.places.get(other) == place
   }
 
-  claim now.agrees_with(cleared, holders + [admitted], queue)
+  claim after.agrees_with(cleared, holders + [admitted], queue)
 }
