@@ -18,6 +18,7 @@ must only panic explicitly
 part rules
 part restraints
 part roster
+part search
 part changes
 part explanations
 part laws

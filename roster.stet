@@ -212,12 +212,7 @@ fn Roster.is_restrained(self, activity: Activity<Kind>, place: Place, how: How) 
   @places.any((other, other_place) => @rules.restraint(other, other_place, activity, place) == how)
 }
 
-// How many at the start of a call's two lists are known not to hold up an activity of some kind and
-// urgency. Without this, releasing a long queue would take cubic time.
-type Cleared { holders: Size = 0, queue: Size = 0 }
-
-// The search starts again after each admission, since that may set free an activity that was passed
-// over.
+// Gives turns until every activity that's still queued has to wait.
 fn Roster.admit_all_ready(edit self) {
   proved require @is_sound()
   claim @is_sound() and @is_settled()
@@ -230,10 +225,8 @@ fn Roster.admit_all_ready(edit self) {
   claim @began_with_a_ready_one(old self)
   claim @lets_none_overtake(old self)
 
-  var holders = @places.filter_map((other, place) => if place is :queued { none } else { other })
-  queue = @places.filter_map((other, place) => if place is :queued { other } else { none })
-  var cleared = Map<(Kind, Int), Cleared>()
-  while @next_ready(holders, queue, edit cleared) is some(activity) {
+  var search = Search.new(self)
+  while search.next_ready(self) is some(activity) {
     decreases @places.count((_, place) => place is :queued)
     invariant @is_sound() and identical(@rules, old @rules) and @keeps_places(old self)
     invariant @ranks_new_holders_last(old self) and @last_turn >= old @last_turn
@@ -242,101 +235,21 @@ fn Roster.admit_all_ready(edit self) {
     invariant every other, _ in @places { (old @places).has(other) }
     invariant @began_with_a_ready_one(old self)
     invariant @lets_none_overtake(old self)
-    invariant @has_its_holders_in(holders) and @has_its_queue_in(queue)
-    invariant @agrees_with(cleared, holders, queue)
+    invariant search.is_true_of(self)
 
     // An activity still counts as the cause if it's then ended itself, later in the same call.
     invariant @ends_only_with_cause(old self)
 
+    // Without this step, the proof takes a long search, which every importer would repeat.
+    prove search.is_true_of(self)
     spec before = self
     @admit(activity)
     proof an_admission_accounts_for_what_it_ends(old self, before, self, activity)
     proof an_admission_overtakes_nobody(old self, before, self, activity)
-    proof an_admission_keeps_the_counts(before, self, activity, cleared, holders, queue)
-    holders.push(activity)
+    spec earlier = search
+    search.note_turn(activity)
+    proof an_admission_keeps_the_search_true(earlier, search, before, self, activity)
   }
-}
-
-// Returns the most urgent activity that needn't wait, and of those the oldest.
-//
-// Nothing is removed from `holders` or `queue` during a call, so they may also have some that have
-// since ended or left the queue.
-fn Roster.next_ready(
-  self,
-  holders: [Activity<Kind>],
-  queue: [Activity<Kind>],
-  edit cleared: Map<(Kind, Int), Cleared>,
-) -> Activity<Kind>? {
-  proved require @has_its_holders_in(holders) and @has_its_queue_in(queue)
-  proved require @agrees_with(cleared, holders, queue)
-  claim @agrees_with(cleared, holders, queue)
-  claim result == @rules.next_up(@seats())
-  claim if result is some(ready) {
-    @places.get(ready) is some(:queued) and not @is_held_up(ready)
-  } else {
-    @is_settled()
-  }
-
-  proof ready_means_unblocked(self)
-  spec seats = @seats()
-  spec var passed = 0
-  spec var next_at = 0
-  var next: Activity<Kind>? = none
-  for activity, place in @places {
-    invariant @agrees_with(cleared, holders, queue)
-    invariant passed + _rest.size() == seats.size and 0 <= passed
-    invariant if next is some(it) {
-      @rules.leads_the_first(seats, passed, next_at) and seats[next_at].activity == it
-    } else {
-      every at in 0..passed { not @rules.is_ready(seats, seats[at]) }
-    }
-
-    spec passed += 1
-    if place is not :queued or (next is some(it) and it.urgency >= activity.urgency) { continue }
-    edit clear = cleared.get_or_insert((activity.kind, activity.urgency), Cleared {})
-    clear.holders = @first_blocker(activity, holders, clear.holders)
-    if clear.holders < holders.size { continue }
-    clear.queue = @first_ahead(activity, queue, clear.queue)
-    if clear.queue < queue.size { continue }
-    next = activity
-    spec next_at = passed - 1
-  }
-
-  next
-}
-
-// Returns the position of the first holder that blocks an activity, or the list's size if none
-// does. None before `from` does.
-fn Roster.first_blocker(
-  self,
-  activity: Activity<Kind>,
-  holders: [Activity<Kind>],
-  from: Size,
-) -> Size {
-  proved require @has_its_holders_in(holders) and @is_clear_of_first(activity, from, holders)
-  claim (result == holders.size) == every holder, _ in @places { not @blocks(holder, activity) }
-  claim @is_clear_of_first(activity, result, holders)
-
-  for at in from..holders.size {
-    if @rules.waits_for(activity, holders[at]) and @places.has(holders[at]) { return at }
-  }
-
-  holders.size
-}
-
-// The same, for the first queued activity that it's behind.
-fn Roster.first_ahead(self, activity: Activity<Kind>, queue: [Activity<Kind>], from: Size) -> Size {
-  proved require @has_its_queue_in(queue) and @is_level_with_first(activity, from, queue)
-  claim (result == queue.size) == every other, _ in @places { not @is_ahead_of(other, activity) }
-  claim @is_level_with_first(activity, result, queue)
-
-  for at in from..queue.size {
-    if @rules.waits_behind(activity, queue[at]) and @places.get(queue[at]) is some(:queued) {
-      return at
-    }
-  }
-
-  queue.size
 }
 
 // Makes a queued activity the newest holder, and removes the holders that it ends.

@@ -12,20 +12,22 @@ proof fn ready_means_unblocked<Kind: Key + Copy + Owned>(roster: Roster<Kind>) {
   }
 }
 
-proof fn an_admission_keeps_the_counts<Kind: Key + Copy + Owned>(
+proof fn an_admission_keeps_the_search_true<Kind: Key + Copy + Owned>(
+  earlier: Search<Kind>,
+  search: Search<Kind>,
   before: Roster<Kind>,
   after: Roster<Kind>,
   admitted: Activity<Kind>,
-  cleared: Map<(Kind, Int), Cleared>,
-  holders: [Activity<Kind>],
-  queue: [Activity<Kind>],
 ) {
-  require identical(before.rules, after.rules) and before.agrees_with(cleared, holders, queue)
-  require before.places.has(admitted) and not holders.has(admitted)
+  require identical(before.rules, after.rules) and earlier.is_true_of(before)
+  require search.ever_holding == earlier.ever_holding + [admitted]
+    and search.ever_queued == earlier.ever_queued
+    and identical(search.ruled_out, earlier.ruled_out)
+  require before.places.get(admitted) is some(:queued)
   require after.places.get(admitted) is some(:holding(_))
   require every other, place in after.places {
     other == admitted or before.places.get(other) == place
   }
 
-  claim after.agrees_with(cleared, holders + [admitted], queue)
+  claim search.is_true_of(after)
 }

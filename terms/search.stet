@@ -3,46 +3,45 @@
 part of interrupts
 
 // Whether a list has every holder, and nothing that's queued. It may have some that have ended.
-spec fn Roster.has_its_holders_in(self, holders: [Activity<Kind>]) -> Bool {
-  every activity, place in @places { holders.has(activity) == (place is :holding(_)) }
+spec fn Roster.has_its_holders_in(self, candidates: [Activity<Kind>]) -> Bool {
+  every activity, place in @places { candidates.has(activity) == (place is :holding(_)) }
 }
 
-spec fn Roster.has_its_queue_in(self, queue: [Activity<Kind>]) -> Bool {
+// Whether a list has all that are queued. It may have some that no longer are.
+spec fn Roster.has_its_queue_in(self, candidates: [Activity<Kind>]) -> Bool {
   every activity, place in @places {
-    if place is :queued { queue.has(activity) }
+    if place is :queued { candidates.has(activity) }
   }
 }
 
-spec fn Roster.is_clear_of_first(
+spec fn Roster.has_no_blocker_in_first(
   self,
-  activity: Activity<Kind>,
   count: Int,
-  holders: [Activity<Kind>],
+  candidates: [Activity<Kind>],
+  activity: Activity<Kind>,
 ) -> Bool {
-  count <= holders.size and every at in 0..count { not @blocks(holders[at], activity) }
+  count <= candidates.size and every at in 0..count { not @blocks(candidates[at], activity) }
 }
 
-spec fn Roster.is_level_with_first(
+spec fn Roster.has_none_ahead_in_first(
   self,
-  activity: Activity<Kind>,
   count: Int,
-  queue: [Activity<Kind>],
+  candidates: [Activity<Kind>],
+  activity: Activity<Kind>,
 ) -> Bool {
-  count <= queue.size and every at in 0..count { not @is_ahead_of(queue[at], activity) }
+  count <= candidates.size and every at in 0..count { not @is_ahead_of(candidates[at], activity) }
 }
 
-spec fn Roster.agrees_with(
-  self,
-  cleared: Map<(Kind, Int), Cleared>,
-  holders: [Activity<Kind>],
-  queue: [Activity<Kind>],
-) -> Bool {
-  every activity, _ in @places {
-    if cleared.get((activity.kind, activity.urgency)) is some(clear) {
-      @is_clear_of_first(activity, clear.holders, holders)
-        and @is_level_with_first(activity, clear.queue, queue)
+// Whether a search's lists leave nobody out, and it has ruled nobody out wrongly.
+spec fn Search.is_true_of(self, roster: Roster<Kind>) -> Bool {
+  roster.has_its_holders_in(@ever_holding)
+    and roster.has_its_queue_in(@ever_queued)
+    and every activity, _ in roster.places {
+      if @ruled_out.get((activity.kind, activity.urgency)) is some(it) {
+        roster.has_no_blocker_in_first(it.holding_count, @ever_holding, activity)
+          and roster.has_none_ahead_in_first(it.queued_count, @ever_queued, activity)
+      }
     }
-  }
 }
 
 // Whether, of the first `count` seats, the one at `best` is the first of the most urgent that are
