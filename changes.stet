@@ -21,7 +21,7 @@ fn changes_between<Kind: Key + Copy + Owned>(
   after: Map<Activity<Kind>, State>,
 ) -> List<Change<Kind>> {
   proved require every _, state in before { state != :ended }
-  claim leads_between(result, before, after)
+  claim leads_between(result, it => before.get(it), it => after.get(it))
   claim has_one_each(result)
   claim every change in result { change.from is not none or after.has(change.activity) }
   claim if identical(before, after) { result.is_empty() }

@@ -15,44 +15,28 @@ spec fn has_rises_last<Kind: Key + Copy + Owned>(changes: [Change<Kind>]) -> Boo
   }
 }
 
-// Whether these changes lead here from `before`. Each activity whose state differs has a change
-// that says so, and the rises come last. The only other change that this allows is from new to
-// ended, for an activity that's in neither roster, so each call says which is new.
-spec fn Roster.is_reached_by(self, changes: [Change<Kind>], before: Roster<Kind>) -> Bool {
+// Whether these changes lead from some states to others. `before` and `after` give none for an
+// activity that isn't current. Each activity whose state differs has a change that says so, and the
+// rises come last. The only other change that this allows is from new to ended, for an activity
+// that's current in neither, so each call says which is new.
+spec fn leads_between<Kind: Key + Copy + Owned>(
+  changes: [Change<Kind>],
+  before: fn(Activity<Kind>) -> State?,
+  after: fn(Activity<Kind>) -> State?,
+) -> Bool {
   (every change in changes {
     change.from != change.to
-      and change.from == before.listed_state(change.activity)
-      and change.to == @due_state(change.activity)
+      and change.from == before(change.activity)
+      and change.to == (after(change.activity) else :ended)
   })
-    and (every activity, _ in before.places {
-      @due_state(activity) == before.due_state(activity)
-        or any change in changes { change.activity == activity }
-    })
-    and (every activity, _ in @places {
-      before.places.has(activity) or any change in changes { change.activity == activity }
+    and (every activity: Activity<Kind> {
+      before(activity) == after(activity) or any change in changes { change.activity == activity }
     })
     and has_rises_last(changes)
 }
 
-// The same, between the two Maps of states that the code compares.
-spec fn leads_between<Kind: Key + Copy + Owned>(
-  changes: [Change<Kind>],
-  before: Map<Activity<Kind>, State>,
-  after: Map<Activity<Kind>, State>,
-) -> Bool {
-  (every change in changes {
-    change.from != change.to
-      and change.from == before.get(change.activity)
-      and change.to == (after.get(change.activity) else :ended)
-  })
-    and (every activity, from in before {
-      (after.get(activity) else :ended) == from
-        or any change in changes { change.activity == activity }
-    })
-    and (every activity, _ in after {
-      before.has(activity) or any change in changes { change.activity == activity }
-    })
-    and has_rises_last(changes)
+spec fn Roster.is_reached_by(self, changes: [Change<Kind>], before: Roster<Kind>) -> Bool {
+  leads_between(changes, it => before.listed_state(it), it => @listed_state(it))
 }
 
 // Whether no activity has two changes, which would have a caller stop the same player twice.
