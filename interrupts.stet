@@ -77,9 +77,10 @@ pub type Arbiter<Kind: Key + Copy + Owned> { roster: Roster<Kind>, last_number: 
   claim every activity, _ in @roster.places { activity.number <= @last_number }
   // Nothing goes on waiting once its deadline has come.
   claim every activity, _ in @roster.places { not @roster.is_overdue(activity, @now) }
-  // No call changes the table or the exclusive pairs, or lifts a restraint early.
+  // No call changes the table or the exclusive pairs, reorders the holders or lifts a restraint
+  // early.
   claim every method {
-    identical(@roster.rules, old @roster.rules) and @roster.keeps_restraints(old @roster)
+    @roster.follows_from(old @roster) and @roster.keeps_restraints(old @roster)
   }
   // No call frees a number to be used again, or brings back an activity that has ended.
   claim every method {
@@ -137,8 +138,6 @@ pub fn Arbiter.begin(edit self, kind: Kind, urgency: Int = 0, deadline: Int? = n
     }
   }
 
-  claim identical(@roster.rules, old @roster.rules) and @roster.keeps_restraints(old @roster)
-  claim @roster.keeps_places(old @roster) and @roster.ranks_new_holders_last(old @roster)
   claim if succeeds {
     @roster.seats()
       == if is_past_deadline(result.activity, @now) and (old @roster).is_held_up(result.activity) {
@@ -218,8 +217,6 @@ pub fn Arbiter.end(edit self, activity: Activity<Kind>) -> List<Change<Kind>> {
   claim terminates
   claim @roster.due_state(activity) == :ended
   claim @last_number == old @last_number and @now == old @now
-  claim identical(@roster.rules, old @roster.rules) and @roster.keeps_restraints(old @roster)
-  claim @roster.keeps_places(old @roster) and @roster.ranks_new_holders_last(old @roster)
   claim @roster.seats() == (old @roster).seats_after_end(activity)
   claim @roster.is_reached_by(result, old @roster) and has_one_each(result)
   claim every change in result { change.from is not none }
@@ -294,8 +291,6 @@ pub fn Arbiter.replace(
       and any change in result.changes { change.activity == result.activity }
   }
 
-  claim identical(@roster.rules, old @roster.rules) and @roster.keeps_restraints(old @roster)
-  claim @roster.keeps_places(old @roster) and @roster.ranks_new_holders_last(old @roster)
   claim if succeeds {
     @roster.seats() == (old @roster).seats_after_replace(activity, result.activity, @now)
   }
@@ -351,8 +346,6 @@ pub fn Arbiter.replace(
 pub fn Arbiter.tell_time(edit self, now: Int) -> List<Change<Kind>> {
   claim terminates
   claim @now == max(old @now, now) and @last_number == old @last_number
-  claim identical(@roster.rules, old @roster.rules) and @roster.keeps_restraints(old @roster)
-  claim @roster.keeps_places(old @roster) and @roster.ranks_new_holders_last(old @roster)
   claim @roster.seats() == (old @roster).seats_after_time(now)
   claim every change in result { change.from is not none }
   claim if any activity, _ in old @roster.places { (old @roster).is_overdue(activity, now) } {

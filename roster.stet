@@ -14,10 +14,7 @@ type Roster<Kind: Key + Copy + Owned> {
 fn Roster.add(edit self, activity: Activity<Kind>) {
   proved require @is_sound() and @is_settled()
   proved require every other, _ in @places { other.number < activity.number }
-  claim @is_sound() and @is_settled()
-  claim identical(@rules, old @rules)
-    and @keeps_places(old self)
-    and @ranks_new_holders_last(old self)
+  claim @is_sound() and @is_settled() and @follows_from(old self)
   claim every other, _ in @places { other == activity or (old @places).has(other) }
   claim @seats() == (old self).seats_after_begin(activity)
   claim if @places.get(activity) is some(:queued) { (old self).is_held_up(activity) }
@@ -41,10 +38,7 @@ fn Roster.add(edit self, activity: Activity<Kind>) {
 
 fn Roster.remove(edit self, activity: Activity<Kind>) {
   proved require @is_sound() and @is_settled()
-  claim @is_sound() and @is_settled()
-  claim identical(@rules, old @rules)
-    and @keeps_places(old self)
-    and @ranks_new_holders_last(old self)
+  claim @is_sound() and @is_settled() and @follows_from(old self)
   claim every other, _ in @places { other != activity and (old @places).has(other) }
   claim @seats() == (old self).seats_after_end(activity)
   claim every gone, _ in old @places {
@@ -75,10 +69,7 @@ fn Roster.remove(edit self, activity: Activity<Kind>) {
 fn Roster.replace(edit self, activity: Activity<Kind>, successor: Activity<Kind>, now: Int) {
   proved require @is_sound()
   proved require every other, _ in @places { other.number < successor.number }
-  claim @is_sound() and @is_settled()
-  claim identical(@rules, old @rules)
-    and @keeps_places(old self)
-    and @ranks_new_holders_last(old self)
+  claim @is_sound() and @is_settled() and @follows_from(old self)
   claim every other, _ in @places {
     other == successor or (other != activity and (old @places).has(other))
   }
@@ -153,10 +144,7 @@ fn Roster.offer_turn(edit self, successor: Activity<Kind>, now: Int) {
 // They all leave before any other takes its turn, so none of them can start by being set free.
 fn Roster.remove_stale(edit self, now: Int) {
   proved require @is_sound()
-  claim @is_sound() and @is_settled()
-  claim identical(@rules, old @rules)
-    and @keeps_places(old self)
-    and @ranks_new_holders_last(old self)
+  claim @is_sound() and @is_settled() and @follows_from(old self)
   claim every other, _ in @places {
     (old @places).has(other) and not (old self).is_overdue(other, now)
   }
@@ -215,10 +203,7 @@ fn Roster.is_restrained(self, activity: Activity<Kind>, place: Place, how: How) 
 // Gives turns until every activity that's still queued has to wait.
 fn Roster.admit_all_ready(edit self) {
   proved require @is_sound()
-  claim @is_sound() and @is_settled()
-  claim identical(@rules, old @rules)
-    and @keeps_places(old self)
-    and @ranks_new_holders_last(old self)
+  claim @is_sound() and @is_settled() and @follows_from(old self)
   claim every activity, _ in @places { (old @places).has(activity) }
   claim @seats() == @rules.served((old self).seats(), old @last_turn)
   claim @ends_only_with_cause(old self)
@@ -228,8 +213,7 @@ fn Roster.admit_all_ready(edit self) {
   var search = Search.new(self)
   while search.next_ready(self) is some(activity) {
     decreases @places.count((_, place) => place is :queued)
-    invariant @is_sound() and identical(@rules, old @rules) and @keeps_places(old self)
-    invariant @ranks_new_holders_last(old self) and @last_turn >= old @last_turn
+    invariant @is_sound() and @follows_from(old self) and @last_turn >= old @last_turn
     invariant @rules.served(@seats(), @last_turn)
       == @rules.served((old self).seats(), old @last_turn)
     invariant every other, _ in @places { (old @places).has(other) }

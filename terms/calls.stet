@@ -42,6 +42,11 @@ spec fn Roster.ranks_new_holders_last(self, before: Roster<Kind>) -> Bool {
   }
 }
 
+// What every call keeps to, whatever else it does.
+spec fn Roster.follows_from(self, before: Roster<Kind>) -> Bool {
+  identical(@rules, before.rules) and @keeps_places(before) and @ranks_new_holders_last(before)
+}
+
 // Whether an activity is still waiting, if a more urgent one is too whose cell for it says wait or
 // refuse. If both have become holders since `before`, the more urgent did so first.
 spec fn Roster.has_not_overtaken(self, before: Roster<Kind>, activity: Activity<Kind>) -> Bool {
