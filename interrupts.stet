@@ -167,22 +167,15 @@ pub fn Arbiter.begin(edit self, kind: Kind, urgency: Int = 0, deadline: Int? = n
       and any change in result.changes { change.activity == result.activity }
   }
 
-  // Nothing overtakes a more urgent activity that would wait for it, and nor does the newcomer.
-  claim every other, place in old @roster.places {
-    if place is :queued { @roster.has_not_overtaken(old @roster, other) }
+  claim if succeeds {
+    @roster.ends_only_with_cause(old @roster, :nobody, result.activity)
   }
 
+  // Nothing overtakes a more urgent activity that would wait for it, and nor does the newcomer.
+  claim @roster.lets_none_overtake(old @roster, :nobody)
   claim if succeeds {
     @roster.has_not_overtaken(old @roster, result.activity)
       or (is_past_deadline(result.activity, @now) and identical(@roster, old @roster))
-  }
-
-  // Nothing is ended unless the newcomer, or an activity that it set free, has a cell that says so
-  // and is at least as urgent.
-  claim every gone, _ in old @roster.places {
-    @roster.places.has(gone)
-      or (@roster.rules.cell(kind, gone.kind) == :end and gone.urgency <= urgency)
-      or any ender, _ in old @roster.places { @roster.was_ended_by(old @roster, gone, ender) }
   }
 
   refusers = @roster.refusers(kind)
@@ -220,17 +213,8 @@ pub fn Arbiter.end(edit self, activity: Activity<Kind>) -> List<Change<Kind>> {
   claim @roster.seats() == (old @roster).seats_after_end(activity)
   claim @roster.is_reached_by(result, old @roster) and has_one_each(result)
   claim every change in result { change.from is not none }
-
-  // Nothing else is ended unless an activity that this set free has a cell that says so.
-  claim every gone, _ in old @roster.places {
-    gone == activity or @roster.places.has(gone) or any ender, _ in old @roster.places {
-      ender != activity and @roster.was_ended_by(old @roster, gone, ender)
-    }
-  }
-
-  claim every other, place in old @roster.places {
-    if place is :queued and other != activity { @roster.has_not_overtaken(old @roster, other) }
-  }
+  claim @roster.ends_only_with_cause(old @roster, :only(activity), newcomer: none)
+  claim @roster.lets_none_overtake(old @roster, :only(activity))
 
   // A holder that no waiting activity threatens stays, and gains no restraint.
   claim every holder, place in old @roster.places {
@@ -308,26 +292,16 @@ pub fn Arbiter.replace(
     }
   }
 
-  // Nothing overtakes a more urgent activity that would wait for it, not even the successor.
-  claim every other, place in old @roster.places {
-    if place is :queued and other != activity { @roster.has_not_overtaken(old @roster, other) }
+  claim if succeeds {
+    @roster.ends_only_with_cause(old @roster, :only(activity), result.activity)
   }
 
+  // Nothing overtakes a more urgent activity that would wait for it, not even the successor.
+  claim @roster.lets_none_overtake(old @roster, :only(activity))
   claim if succeeds {
     @roster.has_not_overtaken(old @roster, result.activity)
       or (is_past_deadline(result.activity, @now)
         and @roster.seats() == (old @roster).seats_after_end(activity))
-  }
-
-  // Nothing else is ended unless the successor, or an activity that the call set free, has a cell
-  // that says so and is at least as urgent.
-  claim every gone, _ in old @roster.places {
-    gone == activity
-      or @roster.places.has(gone)
-      or (@roster.rules.cell(kind, gone.kind) == :end and gone.urgency <= urgency)
-      or any ender, _ in old @roster.places {
-        ender != activity and @roster.was_ended_by(old @roster, gone, ender)
-      }
   }
 
   refusers = @roster.refusers(kind).filter(holder => holder != activity)
@@ -357,15 +331,8 @@ pub fn Arbiter.tell_time(edit self, now: Int) -> List<Change<Kind>> {
   // Whatever was waiting past its deadline has ended, and hasn't started instead.
   claim every activity, _ in @roster.places { not (old @roster).is_overdue(activity, now) }
 
-  // Nothing else is ended unless an activity that this set free has a cell that says so.
-  claim @roster.ends_only_overdue_or_with_cause(old @roster, now)
-
-  claim every other, place in old @roster.places {
-    if place is :queued and not is_past_deadline(other, now) {
-      @roster.has_not_overtaken(old @roster, other)
-    }
-  }
-
+  claim @roster.ends_only_with_cause(old @roster, :overdue_at(now), newcomer: none)
+  claim @roster.lets_none_overtake(old @roster, :overdue_at(now))
   claim if now <= old @now { identical(self, old self) and result.is_empty() }
 
   if not (@next_deadline() is some(deadline) and deadline <= now) {

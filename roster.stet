@@ -18,22 +18,14 @@ fn Roster.add(edit self, activity: Activity<Kind>) {
   claim every other, _ in @places { other == activity or (old @places).has(other) }
   claim @seats() == (old self).seats_after_begin(activity)
   claim if @places.get(activity) is some(:queued) { (old self).is_held_up(activity) }
-  claim every gone, _ in old @places {
-    @places.has(gone)
-      or (@rules.cell(activity.kind, gone.kind) == :end and gone.urgency <= activity.urgency)
-      or any ender, _ in old @places { @was_ended_by(old self, gone, ender) }
-  }
-
-  claim @has_not_overtaken(old self, activity)
-  claim every other, place in old @places {
-    if place is :queued { @has_not_overtaken(old self, other) }
-  }
+  claim @ends_only_with_cause(old self, :nobody, activity)
+  claim @lets_none_overtake(old self, :nobody) and @has_not_overtaken(old self, activity)
 
   @places[activity] = :queued
   spec joined = self
   @admit_all_ready()
   proof only_the_newcomer_can_go_first(old self, joined, self, activity)
-  proof an_ender_was_queued_all_along(old self, joined, self, activity)
+  proof a_call_accounts_for_what_it_ends(old self, joined, self, :nobody, activity)
 }
 
 fn Roster.remove(edit self, activity: Activity<Kind>) {
@@ -41,16 +33,8 @@ fn Roster.remove(edit self, activity: Activity<Kind>) {
   claim @is_sound() and @is_settled() and @follows_from(old self)
   claim every other, _ in @places { other != activity and (old @places).has(other) }
   claim @seats() == (old self).seats_after_end(activity)
-  claim every gone, _ in old @places {
-    gone == activity
-      or @places.has(gone)
-      or any ender, _ in old @places { ender != activity and @was_ended_by(old self, gone, ender) }
-  }
-
-  claim every other, place in old @places {
-    if place is :queued and other != activity { @has_not_overtaken(old self, other) }
-  }
-
+  claim @ends_only_with_cause(old self, :only(activity), newcomer: none)
+  claim @lets_none_overtake(old self, :only(activity))
   claim if not (old @places).has(activity) { identical(self, old self) }
 
   if not @places.has(activity) {
@@ -62,7 +46,7 @@ fn Roster.remove(edit self, activity: Activity<Kind>) {
   prove @seats() == (old self).seats().filter(seat => seat.activity != activity)
   spec left = self
   @admit_all_ready()
-  proof an_ender_was_queued_all_along(old self, left, self, activity)
+  proof a_call_accounts_for_what_it_ends(old self, left, self, :only(activity), newcomer: none)
 }
 
 // The queue isn't served until the successor has had its chance, so nothing starts in between.
@@ -76,18 +60,10 @@ fn Roster.replace(edit self, activity: Activity<Kind>, successor: Activity<Kind>
 
   claim @seats() == (old self).seats_after_replace(activity, successor, now)
   claim not @is_overdue(successor, now)
-  claim every gone, _ in old @places {
-    gone == activity
-      or @places.has(gone)
-      or (@rules.cell(successor.kind, gone.kind) == :end and gone.urgency <= successor.urgency)
-      or any ender, _ in old @places { ender != activity and @was_ended_by(old self, gone, ender) }
-  }
-
+  claim @ends_only_with_cause(old self, :only(activity), successor)
+  claim @lets_none_overtake(old self, :only(activity))
   claim @has_not_overtaken(old self, successor)
     or (is_past_deadline(successor, now) and @seats() == (old self).seats_after_end(activity))
-  claim every other, place in old @places {
-    if place is :queued and other != activity { @has_not_overtaken(old self, other) }
-  }
 
   @places.retain((other, _) => other != activity)
   prove @seats() == (old self).seats().filter(seat => seat.activity != activity)
@@ -101,7 +77,7 @@ fn Roster.replace(edit self, activity: Activity<Kind>, successor: Activity<Kind>
   }
 
   @admit_all_ready()
-  proof a_replacement_accounts_for_what_it_ends(old self, offered, self, activity, successor)
+  proof a_call_accounts_for_what_it_ends(old self, offered, self, :only(activity), successor)
   proof nothing_overtakes_in_a_replacement(old self, offered, self, activity, successor)
   prove if not left.is_held_up(successor) { @has_not_overtaken(old self, successor) }
 }
@@ -115,10 +91,7 @@ fn Roster.offer_turn(edit self, successor: Activity<Kind>, now: Int) {
     == @rules.served_after(successor, (old self).seats(), old @last_turn, now)
   claim every other, place in @places { other == successor or (old @places).get(other) == place }
   claim every other, place in old @places {
-    @places.has(other)
-      or (place is :holding(_)
-        and @rules.cell(successor.kind, other.kind) == :end
-        and other.urgency <= successor.urgency)
+    @places.has(other) or (place is :holding(_) and @rules.may_end(successor, other))
   }
 
   claim if not (old self).is_held_up(successor) {
@@ -150,16 +123,14 @@ fn Roster.remove_stale(edit self, now: Int) {
   }
 
   claim @seats() == (old self).seats_after_time(now)
-  claim @ends_only_overdue_or_with_cause(old self, now)
-  claim every other, place in old @places {
-    if place is :queued and not is_past_deadline(other, now) { @has_not_overtaken(old self, other) }
-  }
+  claim @ends_only_with_cause(old self, :overdue_at(now), newcomer: none)
+  claim @lets_none_overtake(old self, :overdue_at(now))
 
   @places.retain((activity, place) => place is :holding(_) or not activity.is_stale(now))
   prove @seats() == (old self).seats_in_time(now)
   spec left = self
   @admit_all_ready()
-  proof an_ender_was_in_time(old self, left, self, now)
+  proof a_call_accounts_for_what_it_ends(old self, left, self, :overdue_at(now), newcomer: none)
 }
 
 // Whether a newcomer would have to wait.
@@ -206,9 +177,9 @@ fn Roster.admit_all_ready(edit self) {
   claim @is_sound() and @is_settled() and @follows_from(old self)
   claim every activity, _ in @places { (old @places).has(activity) }
   claim @seats() == @rules.served((old self).seats(), old @last_turn)
-  claim @ends_only_with_cause(old self)
+  claim @ends_only_with_cause(old self, :nobody, newcomer: none)
   claim @began_with_a_ready_one(old self)
-  claim @lets_none_overtake(old self)
+  claim @lets_none_overtake(old self, :nobody)
 
   var search = Search.new(self)
   while search.next_ready(self) is some(activity) {
@@ -218,11 +189,11 @@ fn Roster.admit_all_ready(edit self) {
       == @rules.served((old self).seats(), old @last_turn)
     invariant every other, _ in @places { (old @places).has(other) }
     invariant @began_with_a_ready_one(old self)
-    invariant @lets_none_overtake(old self)
+    invariant @lets_none_overtake(old self, :nobody)
     invariant search.is_true_of(self)
 
     // An activity still counts as the cause if it's then ended itself, later in the same call.
-    invariant @ends_only_with_cause(old self)
+    invariant @ends_only_with_cause(old self, :nobody, newcomer: none)
 
     // Without this step, the proof takes a long search, which every importer would repeat.
     prove search.is_true_of(self)

@@ -5,45 +5,29 @@
 
 part of interrupts
 
-// `middle` is `start` once `named` has joined the queue or been removed.
-proof fn an_ender_was_queued_all_along<Kind: Key + Copy + Owned>(
+// `middle` is the roster just before the queue is served. Those that the call dismisses have gone,
+// and any newcomer has joined the queue, lapsed or had its turn.
+proof fn a_call_accounts_for_what_it_ends<Kind: Key + Copy + Owned>(
   start: Roster<Kind>,
   middle: Roster<Kind>,
   after: Roster<Kind>,
-  named: Activity<Kind>,
+  dismissal: Dismissal<Kind>,
+  newcomer: Activity<Kind>?,
 ) {
   require identical(start.rules, middle.rules)
-  require every other, place in middle.places { other == named or start.places.get(other) == place }
-  require every other, _ in start.places { other == named or middle.places.has(other) }
-  require after.ends_only_with_cause(middle)
-
-  claim every gone, _ in start.places {
-    gone == named
-      or after.places.has(gone)
-      or after.was_ended_by(middle, gone, named)
-      or any ender, _ in start.places { ender != named and after.was_ended_by(start, gone, ender) }
-  }
-}
-
-// `middle` is `start` once those that are overdue have been removed.
-proof fn an_ender_was_in_time<Kind: Key + Copy + Owned>(
-  start: Roster<Kind>,
-  middle: Roster<Kind>,
-  after: Roster<Kind>,
-  now: Int,
-) {
-  require identical(start.rules, middle.rules)
+    and after.ends_only_with_cause(middle, :nobody, newcomer: none)
   require every other, place in middle.places {
-    start.places.get(other) == place and not start.is_overdue(other, now)
+    other == newcomer
+      or (start.places.get(other) == place and not start.dismisses(dismissal, other))
   }
 
   require every other, _ in start.places {
-    start.is_overdue(other, now) or middle.places.has(other)
+    middle.places.has(other)
+      or start.dismisses(dismissal, other)
+      or (newcomer is some(ender) and start.rules.may_end(ender, other))
   }
 
-  require after.ends_only_with_cause(middle)
-
-  claim after.ends_only_overdue_or_with_cause(start, now)
+  claim after.ends_only_with_cause(start, dismissal, newcomer)
 }
 
 proof fn an_admission_accounts_for_what_it_ends<Kind: Key + Copy + Owned>(
@@ -52,7 +36,7 @@ proof fn an_admission_accounts_for_what_it_ends<Kind: Key + Copy + Owned>(
   after: Roster<Kind>,
   admitted: Activity<Kind>,
 ) {
-  require before.ends_only_with_cause(start)
+  require before.ends_only_with_cause(start, :nobody, newcomer: none)
   require every gone, _ in before.places {
     after.places.has(gone) or after.was_ended_by(start, gone, admitted)
   }
@@ -61,7 +45,7 @@ proof fn an_admission_accounts_for_what_it_ends<Kind: Key + Copy + Owned>(
     if place is :queued { before.places.get(other) is some(:queued) }
   }
 
-  claim after.ends_only_with_cause(start)
+  claim after.ends_only_with_cause(start, :nobody, newcomer: none)
 }
 
 proof fn a_late_end_moves_nobody<Kind: Key + Copy + Owned>(
@@ -109,7 +93,7 @@ proof fn an_admission_overtakes_nobody<Kind: Key + Copy + Owned>(
   after: Roster<Kind>,
   admitted: Activity<Kind>,
 ) {
-  require identical(start.rules, before.rules) and before.lets_none_overtake(start)
+  require identical(start.rules, before.rules) and before.lets_none_overtake(start, :nobody)
   require every other, place in before.places {
     match place {
       :queued => not before.rules.goes_before(other, admitted)
@@ -124,32 +108,10 @@ proof fn an_admission_overtakes_nobody<Kind: Key + Copy + Owned>(
     other == admitted or before.places.get(other) == place
   }
 
-  claim after.lets_none_overtake(start)
+  claim after.lets_none_overtake(start, :nobody)
 }
 
 // `middle` is `start` once `replaced` has been removed, and its successor has been offered a turn.
-proof fn a_replacement_accounts_for_what_it_ends<Kind: Key + Copy + Owned>(
-  start: Roster<Kind>,
-  middle: Roster<Kind>,
-  after: Roster<Kind>,
-  replaced: Activity<Kind>,
-  successor: Activity<Kind>,
-) {
-  require identical(start.rules, middle.rules) and after.ends_only_with_cause(middle)
-  require every other, place in middle.places {
-    other == successor or (other != replaced and start.places.get(other) == place)
-  }
-
-  claim every gone, _ in middle.places {
-    after.places.has(gone)
-      or (start.rules.cell(successor.kind, gone.kind) == :end and gone.urgency <= successor.urgency)
-      or any ender, _ in start.places {
-        ender != replaced and after.was_ended_by(start, gone, ender)
-      }
-  }
-}
-
-// `middle` is the same here.
 proof fn nothing_overtakes_in_a_replacement<Kind: Key + Copy + Owned>(
   start: Roster<Kind>,
   middle: Roster<Kind>,
@@ -157,7 +119,7 @@ proof fn nothing_overtakes_in_a_replacement<Kind: Key + Copy + Owned>(
   replaced: Activity<Kind>,
   successor: Activity<Kind>,
 ) {
-  require identical(start.rules, middle.rules) and after.lets_none_overtake(middle)
+  require identical(start.rules, middle.rules) and after.lets_none_overtake(middle, :nobody)
   require every other, place in middle.places {
     other == successor or (other != replaced and start.places.get(other) == place)
   }

@@ -1,6 +1,17 @@
-// The terms for what a call may do to the activities. Each compares a roster with an earlier one.
+// The terms for what a call may do to the activities. Most compare a roster with an earlier one.
 
 part of interrupts
+
+// The activities that a call ends by itself, before anything takes a turn.
+spec type Dismissal<Kind: Key + Copy + Owned> = nobody | only(Activity<Kind>) | overdue_at(Int)
+
+spec fn Roster.dismisses(self, dismissal: Dismissal<Kind>, activity: Activity<Kind>) -> Bool {
+  match dismissal {
+    :nobody => false
+    :only(dismissed) => activity == dismissed
+    :overdue_at(now) => @is_overdue(activity, now)
+  }
+}
 
 // Whether every restraint from before is still in force, unless one of its two parties has gone, or
 // the one that was ahead in the queue has become a holder.
@@ -62,14 +73,21 @@ spec fn Roster.has_not_overtaken(self, before: Roster<Kind>, activity: Activity<
   }
 }
 
-spec fn Roster.lets_none_overtake(self, before: Roster<Kind>) -> Bool {
+// Whether that's so of each activity that was queued `before`, unless the call dismissed it.
+spec fn Roster.lets_none_overtake(self, before: Roster<Kind>, dismissal: Dismissal<Kind>) -> Bool {
   every activity, place in before.places {
-    if place is :queued { @has_not_overtaken(before, activity) }
+    if place is :queued and not before.dismisses(dismissal, activity) {
+      @has_not_overtaken(before, activity)
+    }
   }
 }
 
-// Whether an activity has left the queue since `before`, and its cell is to end this other one,
-// which is no more urgent.
+// Whether an activity's cell is to end this other one, which is no more urgent.
+spec fn Rules.may_end(self, ender: Activity<Kind>, gone: Activity<Kind>) -> Bool {
+  @cell(ender.kind, gone.kind) == :end and gone.urgency <= ender.urgency
+}
+
+// Whether an activity has left the queue since `before`, and may end this other one.
 spec fn Roster.was_ended_by(
   self,
   before: Roster<Kind>,
@@ -79,21 +97,24 @@ spec fn Roster.was_ended_by(
   ender != gone
     and before.places.get(ender) is some(:queued)
     and @places.get(ender) is not some(:queued)
-    and before.rules.cell(ender.kind, gone.kind) == :end
-    and gone.urgency <= ender.urgency
+    and before.rules.may_end(ender, gone)
 }
 
-spec fn Roster.ends_only_with_cause(self, before: Roster<Kind>) -> Bool {
+// Whether each activity that has gone since `before` was dismissed, or else was ended by the call's
+// newcomer or by one that the call set free. One that's dismissed never takes its turn, so it can't
+// be the cause.
+spec fn Roster.ends_only_with_cause(
+  self,
+  before: Roster<Kind>,
+  dismissal: Dismissal<Kind>,
+  newcomer: Activity<Kind>?,
+) -> Bool {
   every gone, _ in before.places {
-    @places.has(gone) or any ender, _ in before.places { @was_ended_by(before, gone, ender) }
-  }
-}
-
-// One that lapses never takes its turn, so it can't be the cause.
-spec fn Roster.ends_only_overdue_or_with_cause(self, before: Roster<Kind>, now: Int) -> Bool {
-  every gone, _ in before.places {
-    @places.has(gone) or before.is_overdue(gone, now) or any ender, _ in before.places {
-      not is_past_deadline(ender, now) and @was_ended_by(before, gone, ender)
-    }
+    @places.has(gone)
+      or before.dismisses(dismissal, gone)
+      or (newcomer is some(ender) and before.rules.may_end(ender, gone))
+      or any ender, _ in before.places {
+        not before.dismisses(dismissal, ender) and @was_ended_by(before, gone, ender)
+      }
   }
 }
