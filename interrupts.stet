@@ -127,44 +127,21 @@ pub fn Arbiter.begin(edit self, kind: Kind, urgency: Int = 0, deadline: Int? = n
   claim @now == old @now
 
   // It's refused exactly when the table says so, and then nothing changes.
-  claim fails == any holder, place in old @roster.places {
-    place is :holding(_) and (old self).roster.rules.cell(kind, holder.kind) == :refuse
-  }
-
+  claim fails == (old @roster).has_refuser(kind, :nobody)
+  claim if fails refused { (old @roster).is_due_refusal(refused, kind, :nobody) }
   claim if fails { identical(self, old self) }
-  claim if fails refused {
-    refused.kind == kind and is_oldest_first(refused.by) and every holder: Activity<Kind> {
-      refused.by.has(holder) == (old @roster).refuses(holder, kind)
-    }
+
+  // Otherwise it gets the next number, just the right ones are left, and the caller is told.
+  claim if succeeds {
+    @has_issued_next(old self, result.activity, kind, urgency, deadline)
   }
 
   claim if succeeds {
-    @roster.seats()
-      == if is_past_deadline(result.activity, @now) and (old @roster).is_held_up(result.activity) {
-        (old @roster).seats()
-      } else {
-        (old @roster).seats_after_begin(result.activity)
-      }
+    @roster.seats() == (old @roster).seats_after_begin(result.activity, @now)
   }
 
   claim if succeeds {
-    @roster.is_reached_by(result.changes, old @roster) and has_one_each(result.changes)
-  }
-
-  // No other activity is announced as new, as one that ended long ago could be.
-  claim if succeeds {
-    every change in result.changes {
-      (change.from is none) == (change.activity == result.activity)
-    }
-  }
-
-  claim if succeeds {
-    result.activity.kind == kind
-      and result.activity.urgency == urgency
-      and result.activity.deadline == deadline
-      and result.activity.number == @last_number
-      and @last_number == old @last_number + 1
-      and any change in result.changes { change.activity == result.activity }
+    @roster.is_reported_by(result.changes, old @roster, result.activity)
   }
 
   claim if succeeds {
@@ -211,8 +188,7 @@ pub fn Arbiter.end(edit self, activity: Activity<Kind>) -> List<Change<Kind>> {
   claim @roster.due_state(activity) == :ended
   claim @last_number == old @last_number and @now == old @now
   claim @roster.seats() == (old @roster).seats_after_end(activity)
-  claim @roster.is_reached_by(result, old @roster) and has_one_each(result)
-  claim every change in result { change.from is not none }
+  claim @roster.is_reported_by(result, old @roster, newcomer: none)
   claim @roster.ends_only_with_cause(old @roster, :only(activity), newcomer: none)
   claim @roster.lets_none_overtake(old @roster, :only(activity))
 
@@ -252,27 +228,14 @@ pub fn Arbiter.replace(
   claim terminates
   claim @now == old @now
 
-  // It's refused exactly when the table says so for another holder.
-  claim fails == any holder, _ in old @roster.places {
-    holder != activity and (old @roster).refuses(holder, kind)
-  }
-
-  claim if fails refused {
-    refused.kind == kind and is_oldest_first(refused.by) and every holder: Activity<Kind> {
-      refused.by.has(holder) == (holder != activity and (old @roster).refuses(holder, kind))
-    }
-  }
-
-  // It's all or nothing. Only an activity of another arbiter could be taken for the successor.
+  // It's refused exactly when the table says so for another holder, and then nothing changes.
+  claim fails == (old @roster).has_refuser(kind, :only(activity))
+  claim if fails refused { (old @roster).is_due_refusal(refused, kind, :only(activity)) }
   claim if fails { identical(self, old self) }
-  claim if succeeds and (old self).has_issued(activity) { @roster.due_state(activity) == :ended }
+
+  // Otherwise it gets the next number, just the right ones are left, and the caller is told.
   claim if succeeds {
-    result.activity.kind == kind
-      and result.activity.urgency == urgency
-      and result.activity.deadline == deadline
-      and result.activity.number == @last_number
-      and @last_number == old @last_number + 1
-      and any change in result.changes { change.activity == result.activity }
+    @has_issued_next(old self, result.activity, kind, urgency, deadline)
   }
 
   claim if succeeds {
@@ -280,29 +243,25 @@ pub fn Arbiter.replace(
   }
 
   claim if succeeds {
-    @roster.is_reached_by(result.changes, old @roster) and has_one_each(result.changes)
-  }
-
-  // Only the successor is announced as new, and nothing flickers.
-  claim if succeeds {
-    every change in result.changes {
-      (change.from is none) == (change.activity == result.activity)
-        and (change.from is none
-          or @roster.due_state(change.activity) != (old @roster).due_state(change.activity))
-    }
+    @roster.is_reported_by(result.changes, old @roster, result.activity)
   }
 
   claim if succeeds {
     @roster.ends_only_with_cause(old @roster, :only(activity), result.activity)
   }
 
-  // Nothing overtakes a more urgent activity that would wait for it, not even the successor.
+  // Nothing overtakes a more urgent activity that would wait for it, and nor does the successor.
   claim @roster.lets_none_overtake(old @roster, :only(activity))
   claim if succeeds {
     @roster.has_not_overtaken(old @roster, result.activity)
       or (is_past_deadline(result.activity, @now)
         and @roster.seats() == (old @roster).seats_after_end(activity))
   }
+
+  // So far these are `begin`'s claims, with the old activity dismissed. Besides, that has ended and
+  // nothing flickers. Only an activity of another arbiter could be taken for the successor.
+  claim if succeeds and (old self).has_issued(activity) { @roster.due_state(activity) == :ended }
+  claim if succeeds { @roster.has_no_flicker(result.changes, old @roster) }
 
   refusers = @roster.refusers(kind).filter(holder => holder != activity)
   if not refusers.is_empty() { fail Refused { kind, by: refusers } }
@@ -321,18 +280,18 @@ pub fn Arbiter.tell_time(edit self, now: Int) -> List<Change<Kind>> {
   claim terminates
   claim @now == max(old @now, now) and @last_number == old @last_number
   claim @roster.seats() == (old @roster).seats_after_time(now)
-  claim every change in result { change.from is not none }
-  claim if any activity, _ in old @roster.places { (old @roster).is_overdue(activity, now) } {
-    @roster.is_reached_by(result, old @roster) and has_one_each(result)
-  } else {
-    identical(@roster, old @roster) and result.is_empty()
-  }
+  claim @roster.is_reported_by(result, old @roster, newcomer: none)
+  claim @roster.ends_only_with_cause(old @roster, :overdue_at(now), newcomer: none)
+  claim @roster.lets_none_overtake(old @roster, :overdue_at(now))
 
   // Whatever was waiting past its deadline has ended, and hasn't started instead.
   claim every activity, _ in @roster.places { not (old @roster).is_overdue(activity, now) }
 
-  claim @roster.ends_only_with_cause(old @roster, :overdue_at(now), newcomer: none)
-  claim @roster.lets_none_overtake(old @roster, :overdue_at(now))
+  // If nothing is overdue then only the time moves, and an earlier time doesn't even move that.
+  claim if every activity, _ in old @roster.places { not (old @roster).is_overdue(activity, now) } {
+    identical(@roster, old @roster) and result.is_empty()
+  }
+
   claim if now <= old @now { identical(self, old self) and result.is_empty() }
 
   if not (@next_deadline() is some(deadline) and deadline <= now) {

@@ -1,4 +1,7 @@
 // Which activities there are, and the admission of those that are queued.
+//
+// `add`, `remove`, `replace` and `remove_stale` each do the work of one of Arbiter's calls, whose
+// claims are proved from theirs. So they state some of the same rules, in the same terms.
 
 part of interrupts
 
@@ -16,7 +19,7 @@ fn Roster.add(edit self, activity: Activity<Kind>) {
   proved require every other, _ in @places { other.number < activity.number }
   claim @is_sound() and @is_settled() and @follows_from(old self)
   claim every other, _ in @places { other == activity or (old @places).has(other) }
-  claim @seats() == (old self).seats_after_begin(activity)
+  claim @seats() == (old self).seats_after_joining(activity)
   claim if @places.get(activity) is some(:queued) { (old self).is_held_up(activity) }
   claim @ends_only_with_cause(old self, :nobody, activity)
   claim @lets_none_overtake(old self, :nobody) and @has_not_overtaken(old self, activity)

@@ -13,6 +13,39 @@ spec fn Roster.dismisses(self, dismissal: Dismissal<Kind>, activity: Activity<Ki
   }
 }
 
+// Whether a holder would refuse a newcomer of this kind. One that's dismissed doesn't count.
+spec fn Roster.has_refuser(self, kind: Kind, dismissal: Dismissal<Kind>) -> Bool {
+  any holder, _ in @places { @refuses(holder, kind) and not @dismisses(dismissal, holder) }
+}
+
+// Whether a refusal names the kind and just those holders, oldest first.
+spec fn Roster.is_due_refusal(
+  self,
+  refused: Refused<Kind>,
+  kind: Kind,
+  dismissal: Dismissal<Kind>,
+) -> Bool {
+  refused.kind == kind and is_oldest_first(refused.by) and every holder: Activity<Kind> {
+    refused.by.has(holder) == (@refuses(holder, kind) and not @dismisses(dismissal, holder))
+  }
+}
+
+// Whether a newcomer is what was asked for, and has the one number that's been used since `before`.
+spec fn Arbiter.has_issued_next(
+  self,
+  before: Arbiter<Kind>,
+  newcomer: Activity<Kind>,
+  kind: Kind,
+  urgency: Int,
+  deadline: Int?,
+) -> Bool {
+  newcomer.kind == kind
+    and newcomer.urgency == urgency
+    and newcomer.deadline == deadline
+    and newcomer.number == @last_number
+    and @last_number == before.last_number + 1
+}
+
 // Whether every restraint from before is still in force, unless one of its two parties has gone, or
 // the one that was ahead in the queue has become a holder.
 spec fn Roster.keeps_restraints(self, before: Roster<Kind>) -> Bool {

@@ -14,7 +14,12 @@ spec fn Roster.seats(self) -> [Seat<Kind>] {
   })
 }
 
-spec fn Roster.seats_after_begin(self, newcomer: Activity<Kind>) -> [Seat<Kind>] {
+spec fn Roster.seats_after_begin(self, newcomer: Activity<Kind>, now: Int) -> [Seat<Kind>] {
+  lapses = is_past_deadline(newcomer, now) and @is_held_up(newcomer)
+  if lapses { @seats() } else { @seats_after_joining(newcomer) }
+}
+
+spec fn Roster.seats_after_joining(self, newcomer: Activity<Kind>) -> [Seat<Kind>] {
   @rules.served(@seats() + [Seat { activity: newcomer, turn: none }], @last_turn)
 }
 
