@@ -198,15 +198,11 @@ fn Roster.admit_all_ready(edit self) {
     // An activity still counts as the cause if it's then ended itself, later in the same call.
     invariant @ends_only_with_cause(old self, :nobody, newcomer: none)
 
-    // Without this step, the proof takes a long search, which every importer would repeat.
-    prove search.is_true_of(self)
     spec before = self
     @admit(activity)
     proof an_admission_accounts_for_what_it_ends(old self, before, self, activity)
     proof an_admission_overtakes_nobody(old self, before, self, activity)
-    spec earlier = search
-    search.note_turn(activity)
-    proof an_admission_keeps_the_search_true(earlier, search, before, self, activity)
+    search.note_turn(activity, proof_only(before), self)
   }
 }
 

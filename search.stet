@@ -80,7 +80,24 @@ fn Search.rules_out_all(edit self, roster: Roster<Kind>, activity: Activity<Kind
   ruled_out.queued_count == @ever_queued.size
 }
 
-fn Search.note_turn(edit self, activity: Activity<Kind>) { @ever_holding.push(activity) }
+// Records that an activity has taken its turn, which took the roster from `before` to `after`.
+fn Search.note_turn(
+  edit self,
+  activity: Activity<Kind>,
+  before: ProofOnly<Roster<Kind>>,
+  after: Roster<Kind>,
+) {
+  proved require @is_true_of(before) and identical(before.rules, after.rules)
+  proved require before.places.get(activity) is some(:queued)
+  proved require after.places.get(activity) is some(:holding(_))
+  proved require every other, place in after.places {
+    other == activity or before.places.get(other) == place
+  }
+
+  claim @is_true_of(after)
+
+  @ever_holding.push(activity)
+}
 
 // Returns the position of the first candidate that's a holder and blocks an activity, or the list's
 // size if none does. None before `from` does.
