@@ -32,8 +32,10 @@ pub proof fn exclusive_kinds_stay_apart_between_changes<Kind: Key + Copy + Owned
   claim not (before.roster.is_active_after(changes[..done], a)
     and before.roster.is_active_after(changes[..done], b))
 
-  // Both would be active before the call, or else both after it.
+  // Both would be active before the call,
   exclusive_kinds_are_never_active_together(before, a, b)
+
+  // or else both after it.
   exclusive_kinds_are_never_active_together(after, a, b)
 
   // It's the same end for both.

@@ -48,7 +48,9 @@ fn Search.next_ready(edit self, roster: Roster<Kind>) -> Activity<Kind>? {
   spec var next_at = 0
   var next: Activity<Kind>? = none
   for activity, place in roster.places {
+    // What's ruled out for one activity holds for all of its kind and urgency.
     invariant @is_true_of(roster)
+
     invariant passed + _rest.size() == seats.size and 0 <= passed
     invariant if next is some(it) {
       roster.rules.leads_the_first(seats, passed, next_at) and seats[next_at].activity == it
