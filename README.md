@@ -1,7 +1,10 @@
 # interrupts
-Who may interrupt whom, when music, directions and calls compete for a speaker, or dialogs and banners for a screen. You give it a table of what each newcomer does about each current holder. As activities begin and end, it returns the state changes to carry out, and it can say why anything is dimmed, suspended or waiting. Urgent activities can go first, stale ones can lapse, and one can replace another without a gap. It only decides, and uses no clock, sound or screen itself.
+This package decides who may interrupt whom, when music, directions and calls compete for a speaker, or dialogs and banners for a screen. You tell it when each *activity*, such as one song or one call, begins and ends. It tells you which to start, dim, suspend, resume or stop, and it can say why any of them is being held back. It only decides, and uses no clock, sound or screen itself.
 
-Add it to a Stet program with `stet add PATH/TO/THIS/FOLDER local/interrupts`.
+You give it the rules as a table. An activity that's beginning is a *newcomer*. One that has started and hasn't ended is a *holder*, whether it's at full strength, dimmed or suspended. The table says what each kind of newcomer does about each kind of holder.
+
+## A first program
+Add the package to a Stet program with `stet add PATH/TO/THIS/FOLDER local/interrupts`. Then make one `Arbiter` for each speaker or screen. The comments in these examples show what they print.
 
 ```stet
 import local/interrupts { Arbiter, Effect }
@@ -40,9 +43,11 @@ fn main() {
 }
 ```
 
-A real program puts each `change.activity` in the state `change.to`, in the order given, for every `begin`, `end`, `replace` and `tell_time`. An activity can be a Map's key, to find its player or its window. But two arbiters' activities can't be keys of one Map, since one speaker's `music #1` can equal another's, so keep a Map for each arbiter. demo/main.stet is a longer example.
+Each call that changes anything returns a list of changes. A real program puts each `change.activity` in the state `change.to`, in the order given. An activity can be a Map's key, so you can use it to find its player or its window. demo/main.stet is a longer example.
 
 ## The table
+The table is any named function that takes the newcomer's kind and the holder's kind, and returns an `Effect`. Its answer for two kinds is their *cell*. A kind can be of any type that can be a Map's key, such as Text or `dialog(priority)`.
+
 | Effect | What happens |
 |-|-|
 | `:share` | Neither affects the other. |
@@ -53,46 +58,29 @@ A real program puts each `change.activity` in the state `change.to`, in the orde
 | `:wait` | The newcomer waits until the holder has gone, and affects nobody until then. |
 | `:refuse` | The newcomer is refused, whatever its cells for other holders say. |
 
-A holder is an activity that's at full strength, dimmed or suspended. Suspension outranks dimming. Waiting activities take their turns most urgent first, then oldest first, passing over any that still has to wait. NOTES.md has the finer rules.
+A suspended activity is still a holder, so newcomers' cells apply to it and it goes on restraining others. If an activity is both dimmed and suspended, its state is suspended. It returns to full strength when all that restrain it have gone.
 
-A kind can be of any type that can be a Map's key, such as Text or `dialog(priority)`. The table is any named function of two kinds, so it can look in cells that you've loaded from a file.
+A waiting activity isn't a holder. Waiting activities form a queue, and take their *turns* most urgent first and then oldest first, passing over any that still has to wait. On its turn, an activity does what its cells say to the holders that are there then. A newcomer that has no reason to wait goes ahead of the queue.
 
-**To rely on the promises below, a table must have an answer for every two kinds,** whatever cells it's given. If it could panic, as it does with `else panic("no cell")` or `rows[newcomer][holder]` on lists, a program with a claim that relies on them may fail its release, even at a line inside the package. So reject bad input as you load it, and say what a missing cell means.
+An activity is *active* when it's at full strength or dimmed. Two kinds that you declare `exclusive` are never active together. NOTES.md has a few finer rules.
 
-```stet
-import local/interrupts { Arbiter, Effect }
+## The calls
+| Call | What it does |
+|-|-|
+| `Arbiter<Kind>.new(effect, exclusive: pairs)` | Makes an arbiter for one speaker or screen. It fails with `Conflict` if the table lets the kinds of a pair share or dim each other. Pair a kind with itself to have only one active at a time. |
+| `begin(kind, urgency: 0, deadline: none)` | Returns the new `activity` and the `changes`, or fails with `Refused`, which names the holders that refused it. |
+| `end(activity)` | Ends it, even if it's waiting, and returns the changes. There are none if it had already ended. |
+| `replace(activity, kind, urgency: 0, deadline: none)` | Ends it, even if it's waiting, and begins a successor. Returns the new `activity` and one list of `changes`. If another holder refuses the successor, it fails with `Refused` and the old activity goes on. If that had already ended, this is just `begin`. |
+| `tell_time(now)` | Ends all the waiting activities whose deadlines have come, only then lets any that this sets free take their turns, and returns the changes. The time is an Int in a unit of your choice, and telling an earlier one changes nothing. |
+| `next_deadline()` | Returns the earliest deadline among waiting activities, or none. |
+| `state(activity)` | Returns `:full`, `:dimmed`, `:suspended`, `:waiting` or `:ended`. |
+| `states()` | Returns the state of each activity that hasn't ended, oldest first. |
+| `explain(activity)` | Returns its `state` and its `restraints`, each with `by` and `how`. That's `:dims`, `:suspends` or `:keeps_waiting` for a holder, and `:keeps_behind` for a waiting activity that it's behind. It prints as a sentence. |
 
-type Cells = Map<(Text, Text), Effect>
-type BadLine { line: Text }
-
-fn load(contents: Str) -> Cells {
-  var cells = Cells()
-  for line in contents.lines() {
-    [newcomer, holder, word] = line.words().list() else fail BadLine { line }
-    cells[(newcomer, holder)] = Effect.from_name(word) else fail BadLine { line }
-  }
-
-  cells
-}
-
-fn look_up(newcomer: Text, holder: Text, cells: Cells) -> Effect {
-  cells.get((newcomer, holder)) else :share
-}
-
-fn main() {
-  cells = load("dialog banner dim\ndialog dialog wait")
-  var screen = Arbiter<Text>.new(look_up(_, _, cells))
-  banner = screen.begin("banner").activity
-  _ = screen.begin("dialog")
-  Console.print("{screen.explain(banner)}")
-  // banner #1 is dimmed by dialog #2
-}
-```
-
-For a list of rows, write `rows.get(newcomer)?.get(holder) else :share`.
+The changes include the activity's own. Each activity has at most one, and those that make room come first.
 
 ## Urgency and deadlines
-An activity can begin with an `urgency`, which is any Int and 0 if you don't give one, and with a `deadline`, after which it's no longer worth waiting for.
+An activity can begin with an `urgency`, which is any Int and 0 if you don't give one. Higher is more urgent. It can also have a `deadline`, which is the time at which it's no longer worth waiting.
 
 ```stet
 import local/interrupts { Arbiter, Change, Effect }
@@ -140,15 +128,13 @@ fn main() {
 
 **Tell the time before you begin, end or replace anything,** and carry out the changes. The arbiter knows only the latest time that it was told, so otherwise it could start something that's already stale. After each call, set one timer for `next_deadline()`, and tell the time when that fires.
 
-**The time starts at 0, so shift a clock that runs below 0,** and its deadlines with it. Otherwise a negative time is ignored, and a deadline of 0 or less has already come, so an activity that has to wait is ended at once.
-
 - An activity waits for a more urgent holder that its cell would suspend or end. It can still dim one. Urgency never gets anything past a `:wait` or a `:refuse`.
-- An activity waits *behind* each more urgent waiting activity whose cell for it says `:wait` or `:refuse`, for as long as that one waits. So new toasts can't keep a more urgent dialog waiting.
+- An activity waits *behind* each more urgent waiting activity whose cell for it says `:wait` or `:refuse`, for as long as that one waits. So new toasts can't keep a more urgent dialog waiting. Equal urgency puts nothing behind.
 - A deadline has come once the time is at or past it. It only limits waiting, and never ends a holder, even a suspended one.
 - A newcomer whose deadline has already come starts if it needn't wait, and otherwise goes from new to ended.
 
 ## Replacing an activity
-If you end one call and then begin another, the music comes back in between, and waiting speech starts only to be cut off. `replace` does both at once.
+If you end one call and then begin another, the music comes back in between, and waiting speech starts only to be cut off. `replace` does both at once: it ends the old activity, in whatever state it is and however urgent, and begins a *successor*.
 
 ```stet
 import local/interrupts { Arbiter, Effect }
@@ -191,29 +177,57 @@ fn main() {
 - A successor that can't take its turn straight away joins the queue, or goes from new to ended if its deadline has come. The old activity still ends.
 - An older request that the call sets free may end the successor, which then goes from new to ended.
 
-## The calls
-| Call | What it does |
-|-|-|
-| `Arbiter<Kind>.new(effect, exclusive: pairs)` | Makes an arbiter for one speaker or screen. It fails with `Conflict` if the table lets the kinds of a pair share or dim each other. Pair a kind with itself to have only one active at a time. |
-| `begin(kind, urgency: 0, deadline: none)` | Returns the new `activity` and the `changes`, or fails with `Refused`, which names the holders that refused it. |
-| `end(activity)` | Ends it, even if it's waiting, and returns the changes. There are none if it had already ended. |
-| `replace(activity, kind, urgency: 0, deadline: none)` | Ends it, even if it's waiting, and begins a successor. Returns the new `activity` and one list of `changes`. If another holder refuses the successor, it fails with `Refused` and the old activity goes on. If that had already ended, this is just `begin`. |
-| `tell_time(now)` | Ends all the waiting activities whose deadlines have come, lets any that this sets free take their turns, and returns the changes. The time is an Int in a unit of your choice. It starts at 0, and an earlier time changes nothing. |
-| `next_deadline()` | Returns the earliest deadline among waiting activities, or none. |
-| `state(activity)` | Returns `:full`, `:dimmed`, `:suspended`, `:waiting` or `:ended`. |
-| `states()` | Returns the state of each activity that hasn't ended, oldest first. |
-| `explain(activity)` | Returns its `state` and its `restraints`, each with `by` and `how`. That's `:dims`, `:suspends` or `:keeps_waiting` for a holder, and `:keeps_behind` for a waiting activity that it's behind. It prints as a sentence. |
+## Loading a table from a file
+Since the table is a function, it can look in cells that you've loaded. Reject bad input as you load it, and say what a missing cell means, so that the table [can't panic](#limits).
 
-The changes include the activity's own. Each activity has at most one, and those that make room come first. Use an activity only with the arbiter that began it, since another may take it for one of its own. You can copy an arbiter, but the copy goes on to use the same numbers, so after going back to one, a late `end` or `replace` can stop a new activity.
+```stet
+import local/interrupts { Arbiter, Effect }
 
+type Cells = Map<(Text, Text), Effect>
+type BadLine { line: Text }
+
+fn load(contents: Str) -> Cells {
+  var cells = Cells()
+  for line in contents.lines() {
+    [newcomer, holder, word] = line.words().list() else fail BadLine { line }
+    cells[(newcomer, holder)] = Effect.from_name(word) else fail BadLine { line }
+  }
+
+  cells
+}
+
+fn look_up(newcomer: Text, holder: Text, cells: Cells) -> Effect {
+  cells.get((newcomer, holder)) else :share
+}
+
+fn main() {
+  cells = load("dialog banner dim\ndialog dialog wait")
+  var screen = Arbiter<Text>.new(look_up(_, _, cells))
+  banner = screen.begin("banner").activity
+  _ = screen.begin("dialog")
+  Console.print("{screen.explain(banner)}")
+  // banner #1 is dimmed by dialog #2
+}
+```
+
+For a list of rows, write `rows.get(newcomer)?.get(holder) else :share`.
+
+## Limits
+- **Use an activity only with the arbiter that began it.** One speaker's `music #1` can equal another's, so giving it to the wrong `end` or `replace` stops the other's music. For the same reason, two arbiters' activities can't be keys of one Map, so keep a Map for each arbiter.
+- **A copy of an arbiter goes on to use the same numbers as the original.** So after you go back to a copy, a late `end` or `replace` can stop a new activity.
+- **An activity may wait for ever.** Unless urgency or a deadline prevents it, overlapping holders or a chain of replacements can keep it from ever getting its turn.
+- **The time starts at 0, so shift a clock that runs below 0,** and its deadlines with it. Otherwise a negative time is ignored, and a deadline of 0 or less has already come, so an activity that has to wait is ended at once.
+- **To rely on what's proved, a table must have an answer for every two kinds,** whatever cells it's given. If it could panic, as it does with `else panic("no cell")` or `rows[newcomer][holder]` on lists, a program with a claim that relies on the package's may fail its release, even at a line inside the package.
+
+## Speed
 The time for a call grows at most with the square of the number of current activities, even if all their kinds and urgencies differ. It also depends on how fast your table answers.
 
 **With a written table** and kinds that are a variant's cases, as in bench/main.stet, the average is about 10 µs with up to 100 at once, under 1 ms with 1,000, and 5 ms with 3,000. One `end` or `replace` that releases half of a queue takes about 6 ms with 1,000, and 60 ms with 3,000. One in which half lapse and set free the rest takes about 2 ms and 20 ms.
 
-**With a loaded table** like the one above, which has text kinds and a Map, calls are much slower. Beginning 1,000 activities that share takes about 9 s in all, where the benchmark's written table takes 0.7 s, and one more call then takes about 25 ms. With 100, it's 15 ms in all, and 0.5 ms for one more.
+**With a loaded table** like the one under "Loading a table from a file", which has text kinds and a Map, calls are much slower. Beginning 1,000 activities that share takes about 9 s in all, where the benchmark's written table takes 0.7 s, and one more call then takes about 25 ms. With 100, it's 15 ms in all, and 0.5 ms for one more.
 
 ## What's proved
-These hold for every table whose function doesn't panic or loop, and after any sequence of calls. `stet prove --list-claims` prints the claims themselves.
+These hold for every table and after any sequence of calls, within the bounds that "Where the proofs stop" gives. `stet prove --list-claims` prints the claims themselves.
 
 - **Refusal.** A newcomer is refused exactly when some holder's cell says so, and then nothing changes. The refusal names just those holders, each once, oldest first. An activity that's being replaced doesn't count.
 - **Beginning.** A newcomer that isn't refused takes its turn at once if it needn't wait. Otherwise it joins the queue, or ends if its deadline has come.
@@ -230,21 +244,20 @@ These hold for every table whose function doesn't panic or loop, and after any s
 - **Changes.** They name just the activities whose state changed, each once, with the right states before and after. A caller that carries them all out has every activity in the state that the arbiter reports.
 - **Explanations.** `restraints` has just the holders that are restraining the activity and the waiting ones that it's behind, each once, oldest first. It's empty only at full strength or after the end.
 - **Sentences.** An explanation or a refusal prints the name of each activity that it lists, and of no other but its subject.
-- **No hang.** Every `begin`, `end`, `replace` and `tell_time` finishes.
+- **No hang.** Every `begin`, `end`, `replace` and `tell_time` finishes, as long as your table does.
 
 ### Where the proofs stop
 - All of them are proved with Int as the type of kinds, and some also with the demo's and the benchmark's types. The code is the same for every type.
-- If a claim of yours relies on one of them, Stet proves it again for your kinds and your table. That table must have an answer for every two kinds, or your release may fail. That the release otherwise passes is only tested.
-- They're about calls that return, so they say nothing of one in which your table or your kind's own `text` panics.
-- They're about one arbiter. A copy of it goes on to use the same numbers as the original.
-- Nothing says that a waiting activity ever gets its turn, and unless urgency or a deadline prevents it, overlapping holders or a chain of replacements can keep it waiting for ever.
+- If a claim of yours relies on one of them, Stet proves it again for your kinds and your table. That this succeeds, for a table that can't panic, is only tested.
+- They're about calls that return, so they say nothing of one in which your table or your kind's own `text` panics or loops.
+- They don't lift any of the [limits](#limits) above.
 
 ## What's only tested
-Examples test how a `Change` and a `Conflict` print, and that kinds can be text. The work of releasing a long queue is tested against a limit, under generated tables and urgencies (tests/crowds.tests). test/readme.sh runs the four examples on this page. The times above are only measured.
+Examples test how a `Change` and a `Conflict` print, that kinds can be text, and that a copy of an arbiter is independent of the original. The work of releasing a long queue is tested against a limit, under generated tables and urgencies (tests/crowds.tests). test/readme.sh runs the four examples on this page. The times above are only measured.
 
-The other scripts in test/ release programs that rely on some of each call's claims. Their kinds are plain, text or numbers in a range, and their tables are written, in rows or in a Map. slow/importer.sh, which you have to run by hand, does so for two dozen sorts of kind and table.
+The other scripts in test/ release programs that rely on some of each call's claims, or on the laws about exclusive kinds. Their kinds are plain, text or numbers in a range, and their tables are written, in rows or in a Map. slow/importer.sh, which you have to run by hand, does so for two dozen sorts of kind and table.
 
 The package is also compared with a plain model under generated tables (tests/model.tests), which shares nothing with the claims, in case one of those misstates a rule. The same runs test that replacing an activity that has ended returns just what `begin` would.
 
 ## What's checked at run time
-Overflow of the two counters, which takes 2^63 activities. Every other guard is proved. So your program can say `must only panic explicitly`, but not `must not panic`.
+The two counters, of numbers and of turns, are checked for overflow, which takes 2^63 activities. Every other guard is proved. So your program can say `must only panic explicitly`, but not `must not panic`.

@@ -3,7 +3,7 @@
 # text kinds and cells in a Map.
 . test/helpers/programs.sh
 
-rely_on_every_call "$(readme_example 2 | sed '/^import /d; /^fn main/,$d')"'
+rely_on_every_call "$(readme_example 4 | sed '/^import /d; /^fn main/,$d')"'
 
 type Kind = Text
 
